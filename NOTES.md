@@ -1,0 +1,17 @@
+# Notes
+
+## Open questions
+- SPEC.md doesn't say what "within tolerance" is. We take it to cover floating-point rounding, and
+  not figures that a person has rounded. So 33.33, 33.33 and 33.33 contradict a total of 100.
+- A singular covariance that was printed to a few digits is often slightly impossible. It's refused
+  like any other, and isn't repaired. Should a caller be able to ask for a repair?
+
+## Rules that must always hold
+1. A variable that I observed comes back exactly as I gave it, in its average and in every draw.
+2. A total that I stated holds in every draw, within the tolerance, whatever I state later.
+3. An impossible covariance is refused, with a combination whose variance really is negative.
+4. Evidence that contradicts what's known is refused, and evidence that agrees with it is accepted.
+5. Evidence that's refused changes nothing.
+6. Averages, spreads and draws are those of the normal distribution given my evidence, whatever
+   units I use and whatever order I state it in.
+7. The variables that are listed as determined are those with no freedom left, and they never vary.
