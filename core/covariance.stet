@@ -1,0 +1,56 @@
+// Checks a caller's covariance, and either factors it or says what's wrong with it.
+import math
+import ./cholesky { Factor }
+import ./refusal { Combination, Refusal }
+import ./vector
+
+pub fn checked_factor(names: [Text], covariance: [List<F64>]) -> Factor fails Refusal {
+  if covariance.size != names.size or covariance.any(row => row.size != names.size) {
+    fail :wrong_size
+  }
+
+  if covariance.any(row => row.any(entry => not entry.is_finite())) { fail :not_finite }
+  for i, first in names {
+    for j in i + 1..names.size {
+      if is_asymmetric_at(covariance, i, j) { fail :not_symmetric(first, names[j]) }
+    }
+  }
+
+  cholesky.factor(covariance) catch indefinite {
+    combination = confirm(names, covariance, indefinite.weights) else fail :beyond_precision
+    fail :impossible(combination)
+  }
+}
+
+// The two halves of a covariance are often computed separately, so they may differ by rounding.
+fn is_asymmetric_at(covariance: [List<F64>], i: Int, j: Int) -> Bool {
+  scale = covariance[i][i].abs().sqrt() * covariance[j][j].abs().sqrt()
+  not covariance[i][j].is_near(covariance[j][i], cholesky.negligible_share * scale)
+}
+
+// Labels the combination that the factoring found, and scales its largest weight to 1. Returns none
+// if its variance isn't really negative, which the factoring's own rounding could have hidden.
+fn confirm(names: [Text], covariance: [List<F64>], found: [F64]) -> Combination? {
+  largest = vector.largest_magnitude(found)
+  weights = found.map(weight => weight / largest)
+  variance = exact_variance(covariance, weights)
+  if variance.is_nan() or variance >= 0.0 { return none }
+
+  terms = List.filled_by(names.size, i => (copy names[i], weights[i]))
+  Combination { terms: terms.filter(((_, weight)) => weight != 0.0), variance }
+}
+
+// Rounds only once, at the end, so cancellation can't change the sign.
+fn exact_variance(covariance: [List<F64>], weights: [F64]) -> F64 {
+  var sum = math.ExactSum.new()
+  for i, row in covariance {
+    for j, entry in row {
+      product = entry * weights[j]
+      rounding_error = entry.mul_add(weights[j], -product)
+      sum.add_product(weights[i], product)
+      sum.add_product(weights[i], rounding_error)
+    }
+  }
+
+  sum.value()
+}

@@ -1,0 +1,75 @@
+import random
+
+const pair: List<Text> = ["a", "b"]
+
+// Each variable is named by its position.
+fn refusal_of(covariance: [List<F64>]) -> Refusal? {
+  names = List.filled_by(covariance.size, i => "{i}")
+  _ = checked_factor(names, covariance) catch reason { return reason }
+  none
+}
+
+fn expect_impossible(covariance: [List<F64>]) {
+  some(:impossible(combination)) = refusal_of(covariance) else panic("it wasn't called impossible")
+  var variance = 0.0, size = 0.0
+  for (first, first_weight) in combination.terms {
+    for (second, second_weight) in combination.terms {
+      term = first_weight * covariance[position(first)][position(second)] * second_weight
+      variance += term
+      size += term.abs()
+    }
+  }
+
+  expect variance < 0.0
+  expect combination.variance.is_near(variance, 1e-14 * size)
+}
+
+fn position(name: Str) -> Int { name.to_int() else panic("the name isn't a position") }
+
+test "a malformed covariance is refused" {
+  expect checked_factor(pair, [[1.0, 0.0]]) fails :wrong_size
+  expect checked_factor(pair, [[1.0, 0.0], [0.0]]) fails :wrong_size
+  expect checked_factor(pair, [[1.0, 0.0], [0.0, F64.nan()]]) fails :not_finite
+  expect checked_factor(pair, [[1.0, 0.0], [0.5, 1.0]]) fails :not_symmetric("a", "b")
+}
+
+test "rounding makes a covariance neither asymmetric nor impossible" {
+  expect refusal_of([[1.0, 0.1 + 0.2], [0.3, 1.0]]) is none
+  expect refusal_of([[0.3, 0.1 + 0.2], [0.1 + 0.2, 0.3]]) is none
+  expect_impossible([[1.0, 1.0 + 1e-11], [1.0 + 1e-11, 1.0]])
+}
+
+test "the refusal names only the variables that take part" {
+  reason = refusal_of([[5.0, 0.0, 0.0], [0.0, 1.0, 3.0], [0.0, 3.0, 4.0]]) else panic("accepted")
+  expect "{reason}" == "the covariance is impossible: 1 * 1 + -0.5 * 2 would have a variance of -1"
+}
+
+// A symmetric matrix is a covariance exactly when none of its principal minors is negative.
+test "every small 3 by 3 matrix is judged as its minors say" {
+  for code in 0..5.pow(6) {
+    [a, b, c] = [0, 1, 2].map(place => F64(code / 5.pow(place) % 5 - 1)) else panic("three")
+    [x, y, z] = [3, 4, 5].map(place => F64(code / 5.pow(place) % 5 - 2)) else panic("three")
+    determinant = a * b * c + 2.0 * x * y * z - a * z * z - b * y * y - c * x * x
+    minors = [a, b, c, a * b - x * x, a * c - y * y, b * c - z * z, determinant]
+    covariance: List<List<F64>> = [[a, x, y], [x, b, z], [y, z, c]]
+    if minors.all(minor => minor >= 0.0) {
+      expect refusal_of(covariance) is none
+    } else {
+      expect_impossible(covariance)
+    }
+  }
+}
+
+// Of n variables, each two can have a correlation of -1 / (n - 1), and no less.
+test "a slight flaw that takes every variable to show is found, in any units" (seed: u32) {
+  var rng = random.new(seed)
+  units = List.filled_by(rng.between(3, 60), _ => F64(10).powi(rng.between(-30, 30)))
+  correlation = -(1.0 + 1e-9) / F64(units.size - 1)
+  expect_impossible(List.filled_by(units.size, i => {
+    List.filled_by(units.size, j => units[i] * units[j] * (if i == j { 1.0 } else { correlation }))
+  }))
+}
+
+test "a flaw whose variance is too small for a float is still refused" {
+  expect checked_factor(pair, [[0.0, 1e-200], [1e-200, 1.0]]) fails :beyond_precision
+}

@@ -1,0 +1,36 @@
+// The reasons for which a call can be refused.
+
+// A weighted sum of variables, and the variance that the covariance gives it.
+pub data Combination { terms: List<(Text, F64)>, variance: F64 }
+
+// What some evidence said, and the average that the model already had for the same thing.
+pub data Conflict { stated: F64, implied: F64 }
+
+pub type Refusal =
+  | unknown_name(Text)
+  | repeated_name(Text)
+  | wrong_size
+  | not_finite
+  | not_symmetric(Text, Text)
+  | impossible(Combination)
+  | contradiction(Conflict)
+  | beyond_precision
+
+Refusal is Shown {
+  fn text(self) -> Text {
+    match self {
+      :unknown_name(name) => "no variable is named {name}"
+      :repeated_name(name) => "{name} is named twice"
+      :wrong_size => "each name needs one mean, and one row and one column of the covariance"
+      :not_finite => "a number is infinite or NaN"
+      :not_symmetric(first, second) => "{first} and {second} have two different covariances"
+      :impossible(combination) => {
+        sum = combination.terms.map(((name, weight)) => "{weight} * {name}").join(" + ")
+        "the covariance is impossible: {sum} would have a variance of {combination.variance}"
+      }
+      :contradiction(conflict) =>
+        "the evidence says {conflict.stated}, but what's known already implies {conflict.implied}"
+      :beyond_precision => "the numbers are too extreme to work with in 64-bit floats"
+    }
+  }
+}
