@@ -14,6 +14,8 @@ pub data Factor {
   dependent: List<Int>,
 }
 
+pub fn Factor.rank(self) -> Size { @loadings.first()?.size else 0 }
+
 // A weight for each variable, in a combination whose variance came out negative.
 pub data Indefinite { weights: List<F64> }
 
