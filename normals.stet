@@ -4,6 +4,9 @@ pub module
 
 import random
 import ./core/covariance { checked_factor }
+import ./core/evidence { Evidence, Fact }
+import ./core/posterior { Unsolved }
+import ./core/prior { Prior }
 import ./core/refusal
 import ./core/samples
 import ./core/variable { Variable }
@@ -17,7 +20,12 @@ pub type Samples = samples.Samples
 pub data Estimate { name: Text, mean: F64, spread: F64 }
 
 // A joint normal distribution, and what has been learned about it.
-pub type Model { pub readonly names: List<Text>, shock_count: Size, variables: List<Variable> }
+pub type Model {
+  pub readonly names: List<Text>,
+  prior: Prior,
+  evidence: Evidence,
+  variables: List<Variable>,  // The prior, given the evidence.
+}
 
 // The means, and the covariance's rows and columns, are in the order of the names. The covariance
 // may be singular, as it is when one variable is the sum of others.
@@ -29,15 +37,18 @@ pub fn Model.new(names: [Text], means: [F64], covariance: [List<F64>]) -> Model 
   if means.size != names.size { fail :wrong_size }
   if means.any(mean => not mean.is_finite()) { fail :not_finite }
 
-  factor = checked_factor(names, covariance)
-  variables = List.filled_by(names.size, i => {
-    Variable {
-      mean: means[i],
-      loadings: if covariance[i][i] > 0.0 { factor.loadings[i] } else { none },
-    }
-  })
+  prior = Prior.new(means, checked_factor(names, covariance))
+  Model { names, evidence: Evidence.new(names.size), variables: prior.variables(), prior }
+}
 
-  Model { names, shock_count: factor.rank(), variables }
+// Learns one variable's value. If it's refused, the model is left as it was.
+pub fn Model.observe(edit self, name: Str, value: F64) fails Refusal {
+  at = @position(name)
+  if not value.is_finite() { fail :not_finite }
+
+  @learn(:observed(at, value)) catch unsolved {
+    fail refusal_for(unsolved, Conflict { stated: value, implied: @variables[at].mean })
+  }
 }
 
 pub fn Model.mean(self, name: Str) -> F64 fails Refusal { @variables[@position(name)].mean }
@@ -68,7 +79,7 @@ pub fn Model.determined(self) -> List<Text> {
 
 // Makes `count` independent draws of all the variables.
 pub fn Model.draw(self, edit rng: random.Rng, count: Size) -> Samples {
-  var shocks = List.filled(@shock_count, 0.0), rows = List<List<F64>>()
+  var shocks = List.filled(@prior.factor.rank(), 0.0), rows = List<List<F64>>()
   for _ in 0..count {
     for edit shock in shocks { shock = rng.normal() }
     rows.push(@variables.map(variable => variable.value_at(shocks)))
@@ -79,4 +90,17 @@ pub fn Model.draw(self, edit rng: random.Rng, count: Size) -> Samples {
 
 fn Model.position(self, name: Str) -> Int fails Refusal {
   @names.find_where(each => each == name) else fail :unknown_name(name)
+}
+
+fn Model.learn(edit self, fact: Fact) fails Unsolved {
+  evidence = @evidence.and_also(fact)
+  @variables = evidence.apply(@prior)
+  @evidence = evidence
+}
+
+fn refusal_for(unsolved: Unsolved, conflict: Conflict) -> Refusal {
+  match unsolved {
+    :inconsistent => :contradiction(conflict)
+    :beyond_precision => :beyond_precision
+  }
 }

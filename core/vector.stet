@@ -28,6 +28,13 @@ pub fn length(values: [F64]) -> F64 {
   largest * math.sum_of(values, value => (value / largest).powi(2)).sqrt()
 }
 
+// Returns the vector in the same direction whose dot product with this one is 1.
+pub fn reciprocal(values: [F64]) -> List<F64> {
+  size = length(values)
+  values.map(value => value / size / size)
+}
+
+expect reciprocal([0.0, -4.0]) == [0.0, -0.25]
 expect length([]) == 0.0
 expect length([3.0, -4.0]) == 5.0
 expect length([3e200, 4e200]).is_near(5e200, 1e186)

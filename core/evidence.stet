@@ -1,0 +1,47 @@
+// Everything that a model has been told.
+import ./equation { Equation }
+import ./posterior { Unsolved }
+import ./prior { Prior }
+import ./variable { Variable }
+
+// One piece of evidence. A variable is given by its position.
+pub type Fact = observed(Int, F64)
+
+// `observed` has an item for each variable.
+pub data Evidence { observed: List<F64?> }
+
+pub fn Evidence.new(variable_count: Size) -> Evidence {
+  Evidence { observed: List.filled(variable_count, none) }
+}
+
+pub fn Evidence.and_also(self, fact: Fact) -> Evidence fails Unsolved {
+  var extended = copy self
+  match fact {
+    :observed(variable, value) => match @observed[variable] {
+      // There's no tolerance here, since two values can't both come back exactly.
+      some(earlier) => if earlier != value { fail :inconsistent }
+      none => extended.observed[variable] = value
+    }
+  }
+
+  extended
+}
+
+// Returns the variables given this evidence.
+pub fn Evidence.apply(self, prior: Prior) -> List<Variable> fails Unsolved {
+  var variables = posterior.condition(prior, @equations())
+  for at, observed in @observed {
+    if observed is some(value) { variables[at] = Variable { mean: value, loadings: none } }
+  }
+
+  variables
+}
+
+fn Evidence.equations(self) -> List<Equation> {
+  var equations = List<Equation>()
+  for at, observed in @observed {
+    if observed is some(value) { equations.push(Equation.fixing(@observed.size, at, value)) }
+  }
+
+  equations
+}

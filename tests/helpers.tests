@@ -1,0 +1,28 @@
+// Models and checks that several test files use.
+import math
+import normals { Model }
+
+// Independent variables named a, b, c and so on, with means of 0.
+pub fn independent(spreads: [F64]) -> Model {
+  from_loadings(
+    List.filled(spreads.size, 0.0),
+    List.filled_by(spreads.size, i => {
+      List.filled_by(spreads.size, j => if i == j { spreads[i] } else { 0.0 })
+    }),
+  )
+}
+
+// Variables named a, b, c and so on, each a weighted sum of the same independent shocks.
+pub fn from_loadings(means: [F64], loadings: [List<F64>]) -> Model {
+  covariance = loadings.map(first => loadings.map(second => math.dot(first, second)))
+  Model.new(names(means.size), means, covariance)
+}
+
+pub fn names(count: Size) -> List<Text> {
+  List.filled_by(count, i => if i < 26 { "{Char(u8(97 + i))}" } else { "x{i}" })
+}
+
+pub fn expect_estimate(model: Model, name: Str, mean: F64, spread: F64) {
+  expect model.mean(name).is_near(mean, 1e-12)
+  expect model.spread(name).is_near(spread, 1e-12)
+}
