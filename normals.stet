@@ -2,8 +2,10 @@
 
 pub module
 
+import math
 import random
 import ./core/covariance { checked_factor }
+import ./core/equation { Equation }
 import ./core/evidence { Evidence, Fact }
 import ./core/posterior { Unsolved }
 import ./core/prior { Prior }
@@ -51,6 +53,23 @@ pub fn Model.observe(edit self, name: Str, value: F64) fails Refusal {
   }
 }
 
+// Learns that these variables add up to the total. If it's refused, the model is left as it was.
+pub fn Model.observe_total(edit self, names: [Text], total: F64) fails Refusal {
+  @observe_weighted_total(names.map(name => (copy name, 1.0)), total)
+}
+
+// Learns the total of some variables, each times its weight, such as a difference or an average. If
+// it's refused, the model is left as it was.
+pub fn Model.observe_weighted_total(edit self, terms: [(Text, F64)], total: F64) fails Refusal {
+  weights = @weights_of(terms)
+  if not total.is_finite() { fail :not_finite }
+
+  @learn(:total(Equation { weights, value: total })) catch unsolved {
+    implied = math.exact_dot(weights, @variables.map(variable => variable.mean))
+    fail refusal_for(unsolved, Conflict { stated: total, implied })
+  }
+}
+
 pub fn Model.mean(self, name: Str) -> F64 fails Refusal { @variables[@position(name)].mean }
 
 // Returns the standard deviation, which is exactly 0 for a determined variable.
@@ -90,6 +109,19 @@ pub fn Model.draw(self, edit rng: random.Rng, count: Size) -> Samples {
 
 fn Model.position(self, name: Str) -> Int fails Refusal {
   @names.find_where(each => each == name) else fail :unknown_name(name)
+}
+
+// Returns a weight for every variable.
+fn Model.weights_of(self, terms: [(Text, F64)]) -> List<F64> fails Refusal {
+  var weights: List<F64?> = List.filled(@names.size, none)
+  for (name, weight) in terms {
+    at = @position(name)
+    if weights[at] is not none { fail :repeated_name(name) }
+    if not weight.is_finite() { fail :not_finite }
+    weights[at] = weight
+  }
+
+  weights.map(weight => weight else 0.0)
 }
 
 fn Model.learn(edit self, fact: Fact) fails Unsolved {

@@ -7,10 +7,28 @@ import ./vector
 const tolerance = 1e-12
 
 // Says that a weighted sum of all the variables has this value.
-pub data Equation { weights: List<F64>, value: F64 }
+pub data Equation {
+  weights: List<F64>,
+  value: F64,
+  known_size: F64 = 0.0,  // The size of the terms that have been moved into the value.
+}
 
 pub fn Equation.fixing(variable_count: Size, variable: Int, value: F64) -> Equation {
   Equation { weights: vector.along_axis(variable_count, variable, 1.0), value }
+}
+
+// Moves the observed variables' terms into the value. The equation then has to hold for exactly
+// what was observed, and how vague those variables once were no longer blurs it.
+pub fn Equation.substituting(self, observed: [F64?]) -> Equation {
+  var weights = copy @weights, known = List.filled(observed.size, 0.0), known_size = @known_size
+  for at, observation in observed {
+    value = observation else continue
+    known[at] = value
+    known_size += (weights[at] * value).abs()
+    weights[at] = 0.0
+  }
+
+  Equation { weights, value: @shortfall(known), known_size }
 }
 
 // Returns what the weighted sum of these means lacks. It's rounded only once.
@@ -23,12 +41,22 @@ pub fn Equation.shortfall(self, means: [F64]) -> F64 {
 
 // Returns the size of the numbers that went into the sum, which sets the scale of its rounding.
 pub fn Equation.size(self, prior: Prior, means: [F64]) -> F64 {
-  var size = 0.0
+  var size = @known_size
   for i, weight in @weights {
     size += weight.abs() * max(max(means[i].abs(), prior.means[i].abs()), prior.spreads[i])
   }
 
   size
+}
+
+// Returns false if a term overflows, or if its spread underflows and would pass for a constant's.
+pub fn Equation.is_in_range(self, prior: Prior, means: [F64]) -> Bool {
+  for i, weight in @weights {
+    varies = weight != 0.0 and prior.spreads[i] != 0.0
+    if varies and weight.abs() * prior.spreads[i] < F64.smallest_normal() { return false }
+  }
+
+  @size(prior, means).is_finite()
 }
 
 pub fn Equation.holds(self, prior: Prior, means: [F64]) -> Bool {

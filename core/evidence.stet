@@ -5,10 +5,10 @@ import ./prior { Prior }
 import ./variable { Variable }
 
 // One piece of evidence. A variable is given by its position.
-pub type Fact = observed(Int, F64)
+pub type Fact = observed(Int, F64) | total(Equation)
 
 // `observed` has an item for each variable.
-pub data Evidence { observed: List<F64?> }
+pub data Evidence { observed: List<F64?>, totals: List<Equation> = [] }
 
 pub fn Evidence.new(variable_count: Size) -> Evidence {
   Evidence { observed: List.filled(variable_count, none) }
@@ -22,6 +22,7 @@ pub fn Evidence.and_also(self, fact: Fact) -> Evidence fails Unsolved {
       some(earlier) => if earlier != value { fail :inconsistent }
       none => extended.observed[variable] = value
     }
+    :total(equation) => extended.totals.push_unique(equation)
   }
 
   extended
@@ -43,5 +44,5 @@ fn Evidence.equations(self) -> List<Equation> {
     if observed is some(value) { equations.push(Equation.fixing(@observed.size, at, value)) }
   }
 
-  equations
+  equations + @totals.map(total => total.substituting(@observed))
 }

@@ -14,9 +14,8 @@ const pass_count = 3
 pub fn condition(prior: Prior, equations: [Equation]) -> List<Variable> fails Unsolved {
   found = eliminate(prior, equations)
   means = solve_means(prior, found.steps)
-  if equations.any(equation => not equation.size(prior, means).is_finite()) {
-    fail :beyond_precision
-  }
+  if means.any(mean => not mean.is_finite()) { fail :beyond_precision }
+  if equations.any(equation => not equation.is_in_range(prior, means)) { fail :beyond_precision }
 
   // An equation that had freedom to use can't contradict the others.
   if found.steps.any(step => not step.equation.holds(prior, means)) { fail :beyond_precision }

@@ -1,0 +1,88 @@
+import normals { Model }
+import random
+import ./helpers { expect_estimate, from_loadings, independent }
+
+test "a total's surprise is shared out in proportion to variance" {
+  var model = independent([3.0, 4.0, 1.0]), rng = random.new(1)
+  model.observe_total(["a", "b"], 25.0)
+  expect_estimate(model, "a", 9.0, 2.4)
+  expect_estimate(model, "b", 16.0, 2.4)
+  expect_estimate(model, "c", 0.0, 1.0)
+  expect model.determined().is_empty()
+  for draw in model.draw(edit rng, 100).labeled() {
+    expect (draw["a"] + draw["b"]).is_near(25.0, 1e-13)
+  }
+}
+
+test "a sum and a difference determine both variables" {
+  var model = independent([3.0, 4.0, 1.0])
+  model.observe_total(["a", "b"], 10.0)
+  model.observe_weighted_total([("a", 0.5), ("b", -0.5)], 2.0)
+  expect model.determined() == ["a", "b"]
+  expect_estimate(model, "a", 7.0, 0.0)
+  expect_estimate(model, "b", 3.0, 0.0)
+}
+
+test "a grand total has to agree with its subtotals, though every variable is free" {
+  var model = independent([1.0, 2.0, 3.0, 4.0]), message = ""
+  model.observe_total(["a", "b"], 0.1)
+  model.observe_total(["c", "d"], 0.2)
+  before = model.estimates()
+  model.observe_total(["a", "b", "c", "d"], 0.3000001) catch :contradiction(conflict) {
+    message = "{conflict.stated} against {conflict.implied.to_fixed(9)}"
+  }
+
+  expect message == "0.3000001 against 0.300000000"
+  expect model.estimates() == before
+  model.observe_total(["a", "b", "c", "d"], 0.3)
+  for earlier in before {
+    expect_estimate(model, earlier.name, earlier.mean, earlier.spread)
+  }
+}
+
+test "a total has to agree with one that the covariance implies" {
+  var shares = from_loadings([0.2, 0.3, 0.5], [[0.01, 0.0], [0.0, 0.02], [-0.01, -0.02]])
+  expect shares.observe_total(["a", "b", "c"], 1.0001) fails :contradiction(_)
+  shares.observe_total(["a", "b", "c"], 1.0)
+  expect_estimate(shares, "a", 0.2, 0.01)
+}
+
+test "a variable that started out vague is neither determined early nor judged loosely" {
+  var model = independent([1e9, 1.0])
+  model.observe_total(["a", "b"], 100.0)
+  expect model.spread("a").is_near(1.0, 1e-6)
+  model.observe("a", 97.0)
+  expect_estimate(model, "b", 3.0, 0.0)
+  expect model.observe("b", 3.000001) fails :contradiction(_)
+}
+
+test "the rounding in a large total doesn't contradict a small variable" {
+  var model = from_loadings([1e9, 0.0, 0.0], [[1.0, 0.0, 0.0], [0.0, 1.0, 0.0], [0.0, 0.0, 1.0]])
+  model.observe_total(["a", "b"], 1e9 + 0.1)
+  model.observe_total(["b", "c"], 1.0)
+  model.observe("a", 1e9)
+  model.observe("b", 0.1)
+  expect_estimate(model, "c", 0.9, 0.0)
+}
+
+test "a total of nothing is 0" {
+  var model = independent([1.0])
+  model.observe_total([], 0.0)
+  model.observe_weighted_total([("a", 0.0)], 0.0)
+  expect model.observe_total([], 1e-30) fails :contradiction(_)
+  expect_estimate(model, "a", 0.0, 1.0)
+}
+
+test "a malformed total is refused" {
+  var model = independent([1.0, 1.0])
+  expect model.observe_total(["a", "z"], 1.0) fails :unknown_name("z")
+  expect model.observe_total(["a", "b", "a"], 1.0) fails :repeated_name("a")
+  expect model.observe_total(["a", "b"], F64.nan()) fails :not_finite
+  expect model.observe_weighted_total([("a", F64.infinity())], 1.0) fails :not_finite
+}
+
+test "a weight that takes a spread out of a float's range is refused" {
+  var model = independent([1e-150, 1e150])
+  expect model.observe_weighted_total([("a", 1e-200)], 0.0) fails :beyond_precision
+  expect model.observe_weighted_total([("b", 1e200)], 0.0) fails :beyond_precision
+}
