@@ -11,8 +11,11 @@ pub data Factor {
   // variables' covariance.
   loadings: List<List<F64>>,
   // The variables that vary, but only as a combination of the pivots.
-  dependent: List<Int>,
+  dependent: List<Dependent>,
 }
+
+// `leftover` is the share of the variance that the factor leaves out. It may be negative.
+pub data Dependent { variable: Int, leftover: F64 }
 
 pub fn Factor.rank(self) -> Size { @loadings.first()?.size else 0 }
 
@@ -46,7 +49,9 @@ pub fn factor(covariance: [List<F64>]) -> Factor fails Indefinite {
     for i in 0..loadings.size { loadings[i].push(column[i] * spreads[i]) }
   }
 
-  Factor { loadings, dependent: remainders.map(remainder => remainder.variable) }
+  dependent =
+    remainders.map(each => Dependent { variable: each.variable, leftover: each.variance() })
+  Factor { loadings, dependent }
 }
 
 // Refuses what can't be standardized: a negative variance, or a constant that moves with something.

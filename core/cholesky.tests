@@ -19,7 +19,7 @@ test "pivoting passes over a constant and a copy" {
     factor([[0.0, 0.0, 0.0, 0.0], [0.0, 4.0, 4.0, 0.0], [0.0, 4.0, 4.0, 0.0], [0.0, 0.0, 0.0, 9.0]])
 
   expect found.loadings == [[0.0, 0.0], [2.0, 0.0], [2.0, 0.0], [0.0, 3.0]]
-  expect found.dependent == [2]
+  expect found.dependent == [Dependent { variable: 2, leftover: 0.0 }]
 }
 
 test "the factor has the covariance's rank and reproduces it, in any units" (seed: u32) {

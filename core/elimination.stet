@@ -1,5 +1,11 @@
 // Takes the freedom that some equations use up out of the variables' loadings. This is modified
 // Gram-Schmidt with pivoting. It never forms a covariance, so no variance can round to below zero.
+//
+// The factoring takes a variable to be a combination of others once the variance that it has left
+// is negligible. So it may really have a small shock of its own, which is called its doubt. Doubts
+// are never drawn, but they're followed like loadings. A sum whose spread is within its doubt may
+// well be constant, and conditioning on it would take away real freedom for the sake of rounding
+// error. Its equation is met by moving the doubtful variables instead.
 import math
 import ./equation { Equation }
 import ./prior { Prior }
@@ -8,35 +14,43 @@ import ./vector
 // A generous bound on the rounding error in a row, as a share of the spreads that went into it.
 const rounding_share = 1e-13
 
-// How a variable, or a weighted sum of variables, varies. `rounding` is the spread that rounding
-// error alone could have given it.
-pub data Row { loadings: List<F64>, rounding: F64 }
+// How a variable, or a weighted sum of variables, varies.
+pub data Row {
+  loadings: List<F64>,
+  doubts: List<F64>,  // An item for each dependent variable.
+  rounding: F64,      // The spread that rounding error alone could have given it.
+}
+
+// An equation is met with the variables' freedom, or else with a doubt of the given spread.
+pub type Source = freedom | doubt(F64)
 
 // One equation's effect. Each variable's mean moves by its gain times the equation's shortfall.
-pub data Step { equation: Equation, gains: List<F64> }
+pub data Step { equation: Equation, source: Source, gains: List<F64> }
 
 // There's a row for each variable. An equation that follows from the others has no step.
 pub data Elimination { rows: List<Row>, steps: List<Step> }
 
 type Pending { equation: Equation, row: Row, size: F64 }
 
-pub fn eliminate(prior: Prior, equations: [Equation]) -> Elimination {
-  var rows = starting_rows(prior), steps = List<Step>()
+// At most `freedom` equations are met with the variables' freedom.
+pub fn eliminate(prior: Prior, equations: [Equation], freedom: Size) -> Elimination {
+  var rows = starting_rows(prior), steps = List<Step>(), freedom_left = freedom
   var pending = equations.map(equation => Pending {
     equation,
     row: weighted_sum(prior, rows, equation.weights),
     size: equation.size(prior, prior.means),
   })
 
-  while next_pivot(pending) is some(at) {
+  while next_pivot(pending, freedom_left) is some((at, source)) {
     decreases pending.size
 
     Pending { equation, row: pivot, .. } = pending.remove(at)
-    regression = vector.reciprocal(pivot.loadings)
+    regression = vector.reciprocal(pivot.part(source))
     var gains = List<F64>()
-    for edit row in rows { gains.push(row.remove_part(pivot, regression)) }
-    for edit other in pending { _ = other.row.remove_part(pivot, regression) }
-    steps.push(Step { equation, gains })
+    for edit row in rows { gains.push(row.take_out(pivot, source, regression)) }
+    for edit other in pending { _ = other.row.take_out(pivot, source, regression) }
+    steps.push(Step { equation, source, gains })
+    if source is :freedom { freedom_left -= 1 }
   }
 
   Elimination { rows, steps }
@@ -45,24 +59,43 @@ pub fn eliminate(prior: Prior, equations: [Equation]) -> Elimination {
 fn starting_rows(prior: Prior) -> List<Row> {
   List.filled_by(prior.spreads.size, i => Row {
     loadings: prior.factor.loadings[i],
+    doubts: prior.factor.dependent.map(each => if each.variable == i {
+      prior.doubt(each)
+    } else {
+      0.0
+    }),
     rounding: rounding_share * prior.spreads[i],
   })
 }
 
 fn weighted_sum(prior: Prior, rows: [Row], weights: [F64]) -> Row {
-  var sum = Row { loadings: List.filled(prior.factor.rank(), 0.0), rounding: 0.0 }
+  var sum = Row {
+    loadings: List.filled(prior.factor.rank(), 0.0),
+    doubts: List.filled(prior.factor.dependent.size, 0.0),
+    rounding: 0.0,
+  }
+
   for i, weight in weights { sum.add_scaled(weight, rows[i]) }
   sum
 }
 
-// Picks the equation whose spread stands out most from its error. That leaves the least accurate
-// ones to be implied by the rest, whatever order they came in.
-fn next_pivot(pending: [Pending]) -> Int? {
+fn next_pivot(pending: [Pending], freedom_left: Size) -> (Int, Source)? {
+  if freedom_left > 0 and clearest(pending, row => (row.spread(), row.error())) is some(at) {
+    return (at, :freedom)
+  }
+
+  at = try clearest(pending, row => (row.doubt(), row.rounding))
+  (at, :doubt(pending[at].row.doubt()))
+}
+
+// Of the equations whose signal is above their error, picks the one with the most for its size.
+// That leaves the least accurate ones to be implied by the rest, whatever order they came in.
+fn clearest(pending: [Pending], signal_and_error: fn(Row) -> (F64, F64)) -> Int? {
   var best: Int? = none, best_clarity = 0.0
   for at, candidate in pending {
-    spread = candidate.row.spread()
-    if spread <= candidate.row.error() { continue }
-    clarity = spread / (candidate.row.error() + rounding_share * candidate.size)
+    (signal, error) = signal_and_error(candidate.row)
+    if signal <= error { continue }
+    clarity = signal / candidate.size
     if best is none or clarity > best_clarity { (best, best_clarity) = (at, clarity) }
   }
 
@@ -71,12 +104,21 @@ fn next_pivot(pending: [Pending]) -> Int? {
 
 pub fn Row.spread(self) -> F64 { vector.length(@loadings) }
 
+fn Row.doubt(self) -> F64 { vector.length(@doubts) }
+
 // Returns the largest spread that can't be told from none.
-pub fn Row.error(self) -> F64 { @rounding }
+pub fn Row.error(self) -> F64 { @doubt() + @rounding }
+
+fn Row.part(self, source: Source) -> [F64] {
+  match source {
+    :freedom => @loadings
+    :doubt(_) => @doubts
+  }
+}
 
 // Subtracts the multiple of the pivot that best explains this row, and returns that multiple.
-fn Row.remove_part(edit self, pivot: Row, regression: [F64]) -> F64 {
-  gain = math.dot(@loadings, regression)
+fn Row.take_out(edit self, pivot: Row, source: Source, regression: [F64]) -> F64 {
+  gain = math.dot(@part(source), regression)
   @add_scaled(-gain, pivot)
   gain
 }
@@ -84,5 +126,6 @@ fn Row.remove_part(edit self, pivot: Row, regression: [F64]) -> F64 {
 fn Row.add_scaled(edit self, scale: F64, other: Row) {
   if scale == 0.0 { return }
   vector.add_scaled(edit @loadings, scale, other.loadings)
+  vector.add_scaled(edit @doubts, scale, other.doubts)
   @rounding = max(@rounding, scale.abs() * other.rounding)
 }

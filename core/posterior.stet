@@ -1,6 +1,6 @@
 // The distribution given some equations. It's worked out from the prior each time, so that rounding
 // error doesn't build up from one piece of evidence to the next.
-import ./elimination { Row, Step, eliminate }
+import ./elimination { Elimination, Row, Source, Step, eliminate }
 import ./equation { Equation }
 import ./prior { Prior }
 import ./variable { Variable }
@@ -11,31 +11,70 @@ pub type Unsolved = inconsistent | beyond_precision
 // The first pass over the steps solves the equations, and the others take out its rounding error.
 const pass_count = 3
 
+// How many standard deviations a doubt may move to meet an equation.
+const doubt_limit = 5.0
+
 pub fn condition(prior: Prior, equations: [Equation]) -> List<Variable> fails Unsolved {
-  found = eliminate(prior, equations)
+  found = eliminate(prior, equations, prior.factor.rank())
   means = solve_means(prior, found.steps)
   if means.any(mean => not mean.is_finite()) { fail :beyond_precision }
   if equations.any(equation => not equation.is_in_range(prior, means)) { fail :beyond_precision }
 
   // An equation that had freedom to use can't contradict the others.
-  if found.steps.any(step => not step.equation.holds(prior, means)) { fail :beyond_precision }
+  if found.steps.any(step => step.source is :freedom and not step.equation.holds(prior, means)) {
+    fail :beyond_precision
+  }
+
   if equations.any(equation => not equation.holds(prior, means)) { fail :inconsistent }
 
-  List.filled_by(means.size, i => Variable {
-    mean: means[i],
-    loadings: if is_determined(found.rows[i]) { none } else { found.rows[i].loadings },
-  })
+  settle(prior, equations, found, means)
 }
 
 fn solve_means(prior: Prior, steps: [Step]) -> List<F64> {
-  var means = copy prior.means
+  var means = copy prior.means, moved = List.filled(steps.size, 0.0)
   for _ in 0..pass_count {
-    for step in steps {
-      vector.add_scaled(edit means, step.equation.shortfall(means), step.gains)
+    for at, step in steps {
+      move = allowed_move(step.source, step.equation.shortfall(means), moved[at])
+      vector.add_scaled(edit means, move, step.gains)
+      moved[at] += move
     }
   }
 
   means
 }
 
-fn is_determined(row: Row) -> Bool { row.spread() <= row.error() }
+// A doubt stops at its limit, and its equation is then judged by what it still lacks.
+fn allowed_move(source: Source, wanted: F64, so_far: F64) -> F64 {
+  match source {
+    :freedom => wanted
+    :doubt(spread) => (so_far + wanted).clamp(-doubt_limit * spread, doubt_limit * spread) - so_far
+  }
+}
+
+// Decides which variables are determined. Such a variable's row still has some error in it, which
+// the other rows in its totals offset. Dropping just that row would break those totals, so the rows
+// are found again with the variable held still, which mustn't use up any more freedom.
+fn settle(prior: Prior, equations: [Equation], found: Elimination, means: [F64]) -> List<Variable> {
+  freedom_used = found.steps.count(step => step.source is :freedom)
+  var rows = found.rows, extended = copy equations, free = List.filled_by(means.size, i => i)
+  loop {
+    decreases free.size
+
+    still_free = free.filter(i => not is_determined(rows[i], prior.resolution(i)))
+    if still_free.size == free.size { break }
+    for i in free {
+      if not still_free.has(i) { extended.push(Equation.fixing(means.size, i, means[i])) }
+    }
+
+    free = still_free
+    rows = eliminate(prior, extended, freedom_used).rows
+  }
+
+  List.filled_by(means.size, i => Variable {
+    mean: means[i],
+    loadings: if free.has(i) { rows[i].loadings } else { none },
+  })
+}
+
+// Faint evidence magnifies a row's error, so the error alone could freeze a variable that's free.
+fn is_determined(row: Row, resolution: F64) -> Bool { row.spread() <= min(row.error(), resolution) }

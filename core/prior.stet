@@ -1,5 +1,5 @@
 // The distribution before any evidence.
-import ./cholesky { Factor }
+import ./cholesky { Dependent, Factor }
 import ./variable { Variable }
 import ./vector
 
@@ -7,6 +7,18 @@ pub data Prior { means: List<F64>, spreads: List<F64>, factor: Factor }
 
 pub fn Prior.new(means: [F64], take factor: Factor) -> Prior {
   Prior { means, spreads: factor.loadings.map(row => vector.length(row)), factor }
+}
+
+// Returns the smallest part of a variable's spread that the covariance can tell from rounding
+// error.
+pub fn Prior.resolution(self, variable: Int) -> F64 {
+  F64(cholesky.negligible_share).sqrt() * @spreads[variable]
+}
+
+// Returns a bound on the spread that a dependent variable may have of its own. That's what the
+// factor left out, and what one rounding of its variance could hide, with a margin.
+pub fn Prior.doubt(self, dependent: Dependent) -> F64 {
+  2.0 * (dependent.leftover.abs() + F64.epsilon()).sqrt() * @spreads[dependent.variable]
 }
 
 pub fn Prior.variables(self) -> List<Variable> {

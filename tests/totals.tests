@@ -1,4 +1,3 @@
-import normals { Model }
 import random
 import ./helpers { expect_estimate, from_loadings, independent }
 

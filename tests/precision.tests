@@ -1,0 +1,97 @@
+// Cases where rounding error could be mistaken for information, or the other way around.
+import math
+import normals { Model }
+import random
+import ./helpers { from_loadings, independent, names }
+
+// The entries add up to exactly 0, but the rows only do so to eight places.
+test "restating a total that a rounded covariance implies takes no freedom away" {
+  var rng = random.new(1)
+  var shares = Model.new(
+    names(3),
+    [20.0, 30.0, 50.0],
+    [
+      [0.66666667, -0.33333333, -0.33333333],
+      [-0.33333333, 0.66666665, -0.33333333],
+      [-0.33333333, -0.33333333, 0.66666666],
+    ],
+  )
+
+  before = shares.estimates()
+  shares.observe_total(names(3), 100.0)
+  for earlier in before {
+    expect shares.spread(earlier.name).is_near(earlier.spread, 1e-7)
+  }
+
+  for row in shares.draw(edit rng, 100).rows {
+    expect (row[0] + row[1] + row[2]).is_near(100.0, 1e-12)
+  }
+}
+
+test "a relation that only the covariance implies has slack, until it's stated" {
+  loose = from_loadings([0.0, 0.0, 0.0], [[3.0, 0.0], [0.0, 4.0], [3.0, 4.0]])
+  terms: List<(Text, F64)> = [("a", 1.0), ("b", 1.0), ("c", -1.0)]
+  var model = copy loose
+  expect model.observe_weighted_total(terms, 2e-6) fails :contradiction(_)
+  model.observe_weighted_total(terms, 7e-7)
+  expect model.observe_weighted_total(terms, 7e-7 + 1e-10) fails :contradiction(_)
+}
+
+// The factor leaves out up to a millionth of a spread, and extrapolating along the curve magnifies
+// that about a thousand times.
+test "every point of a smooth curve can be observed, though rounding hides most of its freedom" {
+  reach = each(3.0, 6.0, 20.0)
+  var rng = random.new(each(0..3))
+  loadings =
+    List.filled_by(40, i => List.filled_by(60, j => (-(F64(i + 10 - j) / reach).powi(2)).exp()))
+  shocks = List.filled_by(60, _ => rng.normal())
+  curve = loadings.map(row => math.dot(row, shocks))
+  start = from_loadings(List.filled(40, 0.0), loadings)
+  var model = copy start
+  for at, name in names(40) {
+    model.observe(name, curve[at])
+    for i, estimate in model.estimates() {
+      if estimate.spread == 0.0 {
+        expect estimate.mean.is_near(curve[i], 2e-3 * start.spread(estimate.name))
+      }
+    }
+  }
+}
+
+test "evidence that barely stands out from rounding doesn't freeze a variable that's still free" {
+  var model = from_loadings([0.0; 4], [
+    [1e12, 0.0, 0.0, 0.0],
+    [0.0, 1e12, 0.0, 0.0],
+    [0.0, 0.0, 1.0, 0.0],
+    [0.0, 0.0, 1.0, 0.005],
+  ])
+
+  model.observe_total(["a", "b"], 0.0)
+  model.observe_total(["a", "b", "c"], 0.0)
+  expect model.spread("d").is_near(0.005, 1e-4)
+}
+
+test "a small variable that two large totals determine leaves no error in its own total" {
+  var model = independent([1e7, 3e7, 1.0, 1.0, 1.0]), rng = random.new(1)
+  model.observe_total(["c", "d", "e"], 1.0)
+  model.observe_weighted_total([("a", 0.1), ("b", 0.7)], 1e6)
+  model.observe_weighted_total([("a", 0.3), ("b", 2.1), ("c", 1.0)], 3e6 + 0.5)
+  expect model.determined() == ["c"]
+  expect model.mean("c").is_near(0.5, 1e-7)
+  expect model.spread("d").is_near(F64(0.5).sqrt(), 1e-7)
+  for draw in model.draw(edit rng, 100).labeled() {
+    expect (draw["c"] + draw["d"] + draw["e"]).is_near(1.0, 1e-13)
+  }
+}
+
+// Somewhere in this range, the four large variables come to count as determined.
+test "a small variable stays free when large ones that follow it are lost in rounding" {
+  large = 1e12 * F64(1.2).powi(each(0..30))
+  var model = independent([large, large, large, large, 1.0])
+  for name in ["b", "c", "d"] {
+    model.observe_weighted_total([("a", 1.0), (name, -1.0)], 0.0)
+  }
+
+  model.observe_total(names(5), 0.0)
+  expect model.spread("e").is_near(1.0, 1e-6)
+}
