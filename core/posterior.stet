@@ -27,7 +27,9 @@ pub fn condition(prior: Prior, equations: [Equation]) -> List<Variable> fails Un
 
   if equations.any(equation => not equation.holds(prior, means)) { fail :inconsistent }
 
-  settle(prior, equations, found, means)
+  variables = settle(prior, equations, found, means)
+  if variables.any(variable => not variable.spread().is_finite()) { fail :beyond_precision }
+  variables
 }
 
 fn solve_means(prior: Prior, steps: [Step]) -> List<F64> {

@@ -1,0 +1,83 @@
+// Whatever numbers a caller passes, the package refuses them or gives finite answers.
+import normals { Model }
+import random
+import ./helpers { names }
+
+// Generated floats are seldom near the ends of their range, so half of these are powers of ten.
+type Number = float(F64) | power_of_ten(Exponent)
+type Exponent = Int where -323 <= it <= 308
+
+fn Number.value(self) -> F64 {
+  match self {
+    :float(value) => value
+    :power_of_ten(exponent) => F64.from_decimal(1, exponent)
+  }
+}
+
+type Name = a | b | c
+type Step = observe(Name, Number) | total([Number; 3], Number)
+type Correlation = Int where -2 <= it <= 2  // In halves.
+
+// The covariance of three variables, each with this correlation to the next.
+fn chain(variances: [F64], correlation: Correlation) -> List<List<F64>> {
+  spreads = variances.map(variance => variance.sqrt())
+  List.filled_by(3, i => {
+    List.filled_by(3, j => spreads[i] * spreads[j] * (F64(correlation) / 2.0).powi((i - j).abs()))
+  })
+}
+
+fn take_step(edit model: Model, step: Step) {
+  match step {
+    :observe(variable, number) => model.observe(variable.name, number.value())
+    :total(weights, total) => {
+      terms = List.filled_by(3, i => (copy model.names[i], weights[i].value()))
+      model.observe_weighted_total(terms, total.value())
+    }
+  }
+}
+
+fn expect_finite(model: Model) {
+  var rng = random.new(1)
+  expect model.estimates().all(each => each.mean.is_finite() and each.spread.is_finite())
+  expect model.draw(edit rng, 2).rows.all(row => row.all(value => value.is_finite()))
+}
+
+test "any symmetric matrix is refused, or keeps its variances" (entries: [Number; 6]) {
+  [a, b, c, x, y, z] = entries.map(entry => entry.value().abs()) else panic("there are six")
+  model = Model.new(names(3), [0.0; 3], [[a, x, y], [x, b, z], [y, z, c]]) catch reason {
+    if reason is :impossible(combination) {
+      expect combination.variance < 0.0
+      expect combination.terms.all(((_, weight)) => weight.abs() <= 1.0)
+    } else {
+      expect reason is :not_finite | :beyond_precision
+    }
+
+    return
+  }
+
+  expect_finite(model)
+  for i, variance in [a, b, c] {
+    expect model.estimates()[i].spread.is_near(variance.sqrt(), 1e-12 * variance.sqrt())
+  }
+}
+
+test "any evidence is refused with no effect, or leaves finite answers" (
+  variances: [Number; 3],
+  means: [Number; 3],
+  correlation: Correlation,
+  steps: List<Step>,
+) {
+  covariance = chain(variances.map(variance => variance.value().abs()), correlation)
+  var model = Model.new(names(3), means.map(mean => mean.value()), covariance) catch _ { return }
+  for step in steps {
+    before = model.estimates()
+    take_step(edit model, step) catch _ { expect model.estimates() == before }
+    expect_finite(model)
+  }
+}
+
+test "a total is refused if holding a determined variable still would overflow" {
+  var model = Model.new(names(3), [0.0; 3], chain([1.0, 1e295, 1e-323], -1))
+  terms: List<(Text, F64)> = [("a", 1.0), ("b", 1e-15), ("c", 1e307)]
+  expect model.observe_weighted_total(terms, 0.0) fails :beyond_precision
+}
