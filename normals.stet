@@ -28,6 +28,13 @@ pub type Model {
   evidence: Evidence,
   variables: List<Variable>,  // The prior, given the evidence.
 }
+  claim @variables.size == @names.size and @prior.means.size == @names.size
+  claim every i in 0..@names.size {
+    every j in 0..i { @names[i] != @names[j] }
+  }
+  claim @evidence.is_kept_by(@variables)
+  // An observation is never changed or forgotten.
+  claim every method { @evidence.has_observations_of((old self).evidence) }
 
 // The means, and the covariance's rows and columns, are in the order of the names. The covariance
 // may be singular, as it is when one variable is the sum of others.
@@ -45,6 +52,13 @@ pub fn Model.new(names: [Text], means: [F64], covariance: [List<F64>]) -> Model 
 
 // Learns one variable's value. If it's refused, the model is left as it was.
 pub fn Model.observe(edit self, name: Str, value: F64) fails Refusal {
+  claim if fails { identical(self, old self) }
+  claim if succeeds {
+    identical(@observation(name), some((old self).observation(name) else value))
+  }
+
+  claim if (old self).observation(name) is some(earlier) and earlier != value { fails }
+
   at = @position(name)
   if not value.is_finite() { fail :not_finite }
 
@@ -55,12 +69,16 @@ pub fn Model.observe(edit self, name: Str, value: F64) fails Refusal {
 
 // Learns that these variables add up to the total. If it's refused, the model is left as it was.
 pub fn Model.observe_total(edit self, names: [Text], total: F64) fails Refusal {
+  claim if fails { identical(self, old self) }
+
   @observe_weighted_total(names.map(name => (copy name, 1.0)), total)
 }
 
 // Learns the total of some variables, each times its weight, such as a difference or an average. If
 // it's refused, the model is left as it was.
 pub fn Model.observe_weighted_total(edit self, terms: [(Text, F64)], total: F64) fails Refusal {
+  claim if fails { identical(self, old self) }
+
   weights = @weights_of(terms)
   if not total.is_finite() { fail :not_finite }
 
@@ -70,7 +88,11 @@ pub fn Model.observe_weighted_total(edit self, terms: [(Text, F64)], total: F64)
   }
 }
 
-pub fn Model.mean(self, name: Str) -> F64 fails Refusal { @variables[@position(name)].mean }
+pub fn Model.mean(self, name: Str) -> F64 fails Refusal {
+  claim if @observation(name) is some(value) { succeeds and identical(result, value) }
+
+  @variables[@position(name)].mean
+}
 
 // Returns the standard deviation, which is exactly 0 for a determined variable.
 pub fn Model.spread(self, name: Str) -> F64 fails Refusal { @variables[@position(name)].spread() }
@@ -88,6 +110,8 @@ pub fn Model.estimates(self) -> List<Estimate> {
 
 // Returns the variables that have no freedom left, in the order of the names.
 pub fn Model.determined(self) -> List<Text> {
+  claim every at, name in @names { result.has(name) == @variables[at].is_determined() }
+
   var names = List<Text>()
   for at, variable in @variables {
     if variable.is_determined() { names.push(@names[at]) }
@@ -98,6 +122,19 @@ pub fn Model.determined(self) -> List<Text> {
 
 // Makes `count` independent draws of all the variables.
 pub fn Model.draw(self, edit rng: random.Rng, count: Size) -> Samples {
+  claim result.names == @names and result.rows.size == count
+  claim every row in result.rows {
+    every at, name in @names {
+      if @observation(name) is some(value) { identical(row[at], value) }
+    }
+  }
+
+  claim every row in result.rows {
+    every at, variable in @variables {
+      if variable.is_determined() { identical(row[at], variable.mean) }
+    }
+  }
+
   var shocks = List.filled(@prior.factor.rank(), 0.0), rows = List<List<F64>>()
   for _ in 0..count {
     for edit shock in shocks { shock = rng.normal() }
@@ -105,6 +142,12 @@ pub fn Model.draw(self, edit rng: random.Rng, count: Size) -> Samples {
   }
 
   Samples { names: @names, rows }
+}
+
+// The value that a variable was observed to have, if any.
+pub spec fn Model.observation(self, name: Str) -> F64? {
+  at = try @names.find_where(each => each == name)
+  @evidence.observed[at]
 }
 
 fn Model.position(self, name: Str) -> Int fails Refusal {

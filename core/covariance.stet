@@ -31,6 +31,8 @@ fn is_asymmetric_at(covariance: [List<F64>], i: Int, j: Int) -> Bool {
 // Labels the combination that the factoring found, and scales its largest weight to 1. Returns none
 // if its variance isn't really negative, which the factoring's own rounding could have hidden.
 fn confirm(names: [Text], covariance: [List<F64>], found: [F64]) -> Combination? {
+  claim if result is some(combination) { combination.variance < 0.0 }
+
   largest = vector.largest_magnitude(found)
   weights = found.map(weight => weight / largest)
   variance = exact_variance(covariance, weights)

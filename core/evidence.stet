@@ -30,6 +30,10 @@ pub fn Evidence.and_also(self, fact: Fact) -> Evidence fails Unsolved {
 
 // Returns the variables given this evidence.
 pub fn Evidence.apply(self, prior: Prior) -> List<Variable> fails Unsolved {
+  require @observed.size == prior.means.size
+
+  claim if succeeds { @is_kept_by(result) }
+
   var variables = posterior.condition(prior, @equations())
   for at, observed in @observed {
     if observed is some(value) { variables[at] = Variable { mean: value, loadings: none } }
@@ -45,4 +49,19 @@ fn Evidence.equations(self) -> List<Equation> {
   }
 
   equations + @totals.map(total => total.substituting(@observed))
+}
+
+// Each observed variable has exactly its observed value, and no freedom.
+pub spec fn Evidence.is_kept_by(self, variables: [Variable]) -> Bool {
+  variables.size == @observed.size and every at, observed in @observed {
+    if observed is some(value) {
+      identical(variables[at].mean, value) and variables[at].loadings is none
+    }
+  }
+}
+
+pub spec fn Evidence.has_observations_of(self, earlier: Evidence) -> Bool {
+  @observed.size == earlier.observed.size and every at, observed in earlier.observed {
+    observed is none or identical(@observed[at], observed)
+  }
 }

@@ -15,6 +15,8 @@ const pass_count = 3
 const doubt_limit = 5.0
 
 pub fn condition(prior: Prior, equations: [Equation]) -> List<Variable> fails Unsolved {
+  claim if succeeds { result.size == prior.means.size }
+
   found = eliminate(prior, equations, prior.factor.rank())
   means = solve_means(prior, found.steps)
   if means.any(mean => not mean.is_finite()) { fail :beyond_precision }

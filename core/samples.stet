@@ -7,6 +7,13 @@ pub data Samples { names: List<Text>, rows: List<List<F64>> }
 
 // Returns one variable's value in each draw.
 pub fn Samples.column(self, name: Str) -> List<F64> fails Refusal {
+  claim succeeds == @names.has(name)
+  claim if succeeds {
+    result.size == @rows.size and any i, label in @names {
+      label == name and every draw, row in @rows { identical(result[draw], row[i]) }
+    }
+  }
+
   at = @names.find_where(each => each == name) else fail :unknown_name(name)
   @rows.map(row => row[at])
 }
