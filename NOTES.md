@@ -15,3 +15,15 @@
 6. Averages, spreads and draws are those of the normal distribution given my evidence, whatever
    units I use and whatever order I state it in.
 7. The variables that are listed as determined are those with no freedom left, and they never vary.
+
+## Other rules
+- Observing a variable again with the same value does nothing (0 and -0 are the same, and the first
+  is kept). Any other value is a contradiction, however close.
+- Evidence that's merely unlikely is accepted, however many spreads away it is.
+- Evidence that agrees within the tolerance may move the means of unobserved variables by that much,
+  even determined ones.
+- A total can't name a variable twice, and a total of no variables is 0.
+- A variable whose variance is 0 is a constant, and any covariance with it but 0 is impossible.
+- The two halves of a covariance may differ by 1e-12 in a correlation, and are then averaged.
+- An impossible covariance's combination has 1 or -1 as its largest weight, and no zero weights.
+- A seed gives the same draws whether they're made in one call or in several.
