@@ -1,0 +1,90 @@
+// Random problems that can be given both to the package and to the exact model.
+import normals { Model }
+import random { Rng }
+import ./helpers { names }
+
+// A problem in whole numbers. The package sees each variable multiplied by its unit, which is an
+// arbitrary float, so all that it's given has rounding error in it.
+pub data World {
+  means: List<Int>,
+  covariance: List<List<Int>>,
+  truth: List<Int>,  // A possible outcome, which all the honest evidence describes.
+  units: List<F64>,
+}
+
+pub data Statement { weights: List<Int>, total: Int }
+
+// Before units, the variables' spreads differ by up to `decades` powers of ten.
+pub fn World.new(edit rng: Rng, size: Size, decades: Size) -> World {
+  rank = rng.between(size / 2, size + 2)
+  density = max(rng.float(), 0.2)
+  loadings = List.filled_by(size, _ => {
+    scale = 10.pow(rng.between(0, decades))
+    List.filled_by(rank, _ => if rng.chance(density) { scale * rng.between(-3, 3) } else { 0 })
+  })
+
+  means = List.filled_by(size, _ => rng.between(-1, 1) * rng.below(1000))
+  shocks = List.filled_by(rank, _ => rng.between(-3, 3))
+  World {
+    covariance: loadings.map(first => loadings.map(second => dot(first, second))),
+    truth: List.filled_by(size, i => means[i] + dot(loadings[i], shocks)),
+    units: List.filled_by(size, _ => (20.0 * rng.normal()).exp()),
+    means,
+  }
+}
+
+fn dot(first: [Int], second: [Int]) -> Int {
+  var sum = 0
+  for i, value in first { sum += value * second[i] }
+  sum
+}
+
+pub fn World.model(self) -> Model {
+  size = @means.size
+  covariance = List.filled_by(size, i => {
+    List.filled_by(size, j => F64(@covariance[i][j]) * @units[i] * @units[j])
+  })
+
+  Model.new(names(size), List.filled_by(size, i => F64(@means[i]) * @units[i]), covariance)
+}
+
+pub fn World.spread(self, i: Int) -> F64 { F64(@covariance[i][i]).sqrt() }
+
+// Often builds on an earlier statement, so that some are implied and others only just aren't.
+pub fn World.true_statement(self, edit rng: Rng, earlier: [Statement]) -> Statement {
+  var weights = List.filled(@means.size, 0)
+  if rng.chance(0.4) and rng.choice(earlier) is some(base) { weights = base.weights }
+  for _ in 0..rng.between(1, 4) { weights[rng.below(weights.size)] = rng.between(-2, 2) }
+  Statement { total: dot(weights, @truth), weights }
+}
+
+// A statement about one variable is made as an observation. Returns that variable and its value.
+pub fn World.observation(self, statement: Statement) -> (Int, F64)? {
+  if statement.weights.count(weight => weight != 0) != 1 { return none }
+  i = try statement.weights.find_where(weight => weight != 0)
+  (i, F64(statement.total) / F64(statement.weights[i]) * @units[i])
+}
+
+pub fn World.tell(self, edit model: Model, statement: Statement) {
+  labels = names(@means.size)
+  if @observation(statement) is some((i, value)) {
+    model.observe(labels[i], value)
+  } else {
+    terms =
+      List.filled_by(labels.size, i => (copy labels[i], F64(statement.weights[i]) / @units[i]))
+    model.observe_weighted_total(terms, F64(statement.total))
+  }
+}
+
+// The size of a total, as README.md defines it.
+pub fn World.size_of(self, statement: Statement, model: Model, told: [Statement]) -> F64 {
+  observed = told.filter_map(each => @observation(each)).map(((i, _)) => i)
+  var size = 0.0
+  for i, weight in statement.weights {
+    if weight == 0 { continue }
+    at_start = if observed.has(i) { 0.0 } else { max(F64(@means[i].abs()), @spread(i)) }
+    size += F64(weight.abs()) * max(at_start, model.mean(model.names[i]).abs() / @units[i])
+  }
+
+  size
+}
