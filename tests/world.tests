@@ -50,12 +50,16 @@ pub fn World.model(self) -> Model {
 
 pub fn World.spread(self, i: Int) -> F64 { F64(@covariance[i][i]).sqrt() }
 
+pub fn World.truth_about(self, weights: [Int]) -> Statement {
+  Statement { total: dot(weights, @truth), weights }
+}
+
 // Often builds on an earlier statement, so that some are implied and others only just aren't.
 pub fn World.true_statement(self, edit rng: Rng, earlier: [Statement]) -> Statement {
   var weights = List.filled(@means.size, 0)
   if rng.chance(0.4) and rng.choice(earlier) is some(base) { weights = base.weights }
   for _ in 0..rng.between(1, 4) { weights[rng.below(weights.size)] = rng.between(-2, 2) }
-  Statement { total: dot(weights, @truth), weights }
+  @truth_about(weights)
 }
 
 // A statement about one variable is made as an observation. Returns that variable and its value.
