@@ -29,9 +29,7 @@ pub type Model {
   variables: List<Variable>,  // The prior, given the evidence.
 }
   claim @variables.size == @names.size and @prior.means.size == @names.size
-  claim every i in 0..@names.size {
-    every j in 0..i { @names[i] != @names[j] }
-  }
+  claim samples.are_distinct(@names)
   claim @evidence.is_kept_by(@variables)
   // An observation is never changed or forgotten.
   claim every method { @evidence.has_observations_of((old self).evidence) }
@@ -95,7 +93,11 @@ pub fn Model.mean(self, name: Str) -> F64 fails Refusal {
 }
 
 // Returns the standard deviation, which is exactly 0 for a determined variable.
-pub fn Model.spread(self, name: Str) -> F64 fails Refusal { @variables[@position(name)].spread() }
+pub fn Model.spread(self, name: Str) -> F64 fails Refusal {
+  claim if @observation(name) is not none or @determined().has(name) { succeeds and result == 0.0 }
+
+  @variables[@position(name)].spread()
+}
 
 pub fn Model.covariance(self, first: Str, second: Str) -> F64 fails Refusal {
   @variables[@position(first)].covariance(@variables[@position(second)])
@@ -103,6 +105,12 @@ pub fn Model.covariance(self, first: Str, second: Str) -> F64 fails Refusal {
 
 // Returns every variable's mean and spread, in the order of the names.
 pub fn Model.estimates(self) -> List<Estimate> {
+  claim result.size == @names.size and every at, name in @names {
+    result[at].name == name
+      and identical(result[at].mean, @mean(name))
+      and identical(result[at].spread, @spread(name))
+  }
+
   List.filled_by(@names.size, at => {
     Estimate { name: @names[at], mean: @variables[at].mean, spread: @variables[at].spread() }
   })
@@ -111,6 +119,7 @@ pub fn Model.estimates(self) -> List<Estimate> {
 // Returns the variables that have no freedom left, in the order of the names.
 pub fn Model.determined(self) -> List<Text> {
   claim every at, name in @names { result.has(name) == @variables[at].is_determined() }
+  claim every name in result { @names.has(name) }
 
   var names = List<Text>()
   for at, variable in @variables {

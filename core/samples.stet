@@ -20,9 +20,39 @@ pub fn Samples.column(self, name: Str) -> List<F64> fails Refusal {
 
 // Returns each draw as a map from names to values.
 pub fn Samples.labeled(self) -> List<Map<Text, F64>> {
-  @rows.map(row => {
-    var values = Map<Text, F64>()
-    for at, name in @names { values[name] = row[at] }
-    values
-  })
+  claim result.size == @rows.size
+  claim if are_distinct(@names) {
+    every draw, row in @rows { is_labeling(result[draw], @names, row) }
+  }
+
+  @rows.map(row => with_labels(@names, row))
+}
+
+fn with_labels(names: [Text], row: [F64]) -> Map<Text, F64> {
+  require row.size == names.size
+
+  claim if are_distinct(names) { is_labeling(result, names, row) }
+
+  var values = Map<Text, F64>()
+  for at, name in names {
+    invariant if are_distinct(names) {
+      is_labeling(values, names[..at], row)
+        and every i in at..names.size { not values.has(names[i]) }
+    }
+
+    values[name] = row[at]
+  }
+
+  values
+}
+
+// Each name has its value from the row, bit for bit, and there are no other entries.
+spec fn is_labeling(values: Map<Text, F64>, names: [Text], row: [F64]) -> Bool {
+  values.size == names.size and every at, name in names { identical(values.get(name), row.get(at)) }
+}
+
+pub spec fn are_distinct(names: [Text]) -> Bool {
+  every i in 0..names.size {
+    every j in 0..i { names[i] != names[j] }
+  }
 }

@@ -22,6 +22,8 @@ test "an observed value comes back bit for bit" {
   expect model.mean("c").bits() == value.bits()
   expect model.spread("c") == 0.0
   expect model.draw(edit rng, 10).column("c").all(drawn => drawn.bits() == value.bits())
+  expect model.draw(edit rng, 10).labeled().all(draw => draw["c"].bits() == value.bits())
+  expect model.estimates()[2].mean.bits() == value.bits()
 }
 
 test "a variable that others determine accepts only the value that they imply" {

@@ -1,0 +1,42 @@
+// Rules that span several calls, in the terms that a caller sees. This file is only here for its
+// proofs, and the package's users can't import it.
+import random
+import ./normals { Model }
+
+pub type Statement =
+  | value(Text, F64)
+  | total(List<Text>, F64)
+  | weighted_total(List<(Text, F64)>, F64)
+
+// An observed value comes back bit for bit in every labeled draw, whatever is stated later.
+pub fn observe_then_draw(
+  edit model: Model,
+  name: Text,
+  value: F64,
+  later: [Statement],
+  edit rng: random.Rng,
+  count: Size,
+) -> List<Map<Text, F64>> {
+  proved require model.observation(name) is none
+
+  claim if succeeds {
+    result.size == count and every draw in result { identical(draw.get(name), some(value)) }
+  }
+
+  model.observe(name, value)
+  for statement in later {
+    invariant identical(model.observation(name), some(value))
+
+    tell(edit model, statement) catch _ {}
+  }
+
+  model.draw(edit rng, count).labeled()
+}
+
+fn tell(edit model: Model, statement: Statement) {
+  match statement {
+    :value(name, value) => model.observe(name, value)
+    :total(names, total) => model.observe_total(names, total)
+    :weighted_total(terms, total) => model.observe_weighted_total(terms, total)
+  }
+}
