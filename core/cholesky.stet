@@ -82,8 +82,10 @@ fn standardize(covariance: [List<F64>], spreads: [F64]) -> List<Remainder> {
     var covariances = vector.along_axis(spreads.size, i, 1.0)
     for j, other_spread in spreads {
       if j == i or other_spread == 0.0 { continue }
-      scale = spread * other_spread
-      covariances[j] = (covariance[i][j] / scale + covariance[j][i] / scale) / 2.0
+
+      // The spreads' product could underflow. A fixed order of division keeps the result symmetric.
+      (larger, smaller) = (max(spread, other_spread), min(spread, other_spread))
+      covariances[j] = (covariance[i][j] / larger + covariance[j][i] / larger) / smaller / 2.0
     }
 
     weights = vector.along_axis(spreads.size, i, 1.0 / spread)

@@ -1,5 +1,5 @@
 // Checks a caller's covariance, and either factors it or says what's wrong with it.
-import math
+import big { Integer }
 import ./cholesky { Factor }
 import ./refusal { Combination, Refusal }
 import ./vector
@@ -35,24 +35,36 @@ fn confirm(names: [Text], covariance: [List<F64>], found: [F64]) -> Combination?
 
   largest = vector.largest_magnitude(found)
   weights = found.map(weight => weight / largest)
+  if weights.any(weight => not weight.is_finite()) { return none }
   variance = exact_variance(covariance, weights)
-  if variance.is_nan() or variance >= 0.0 { return none }
+  if not (variance < 0.0) { return none }
 
   terms = List.filled_by(names.size, i => (copy names[i], weights[i]))
   Combination { terms: terms.filter(((_, weight)) => weight != 0.0), variance }
 }
 
-// Rounds only once, at the end, so cancellation can't change the sign.
+// Rounds only once, at the end, so neither cancellation nor underflow can change the sign.
 fn exact_variance(covariance: [List<F64>], weights: [F64]) -> F64 {
-  var sum = math.ExactSum.new()
+  whole_weights = weights.map(in_smallest_floats)
+  var sum = Integer.from_int(0)
   for i, row in covariance {
+    var row_sum = Integer.from_int(0)
     for j, entry in row {
-      product = entry * weights[j]
-      rounding_error = entry.mul_add(weights[j], -product)
-      sum.add_product(weights[i], product)
-      sum.add_product(weights[i], rounding_error)
+      row_sum = row_sum.add(in_smallest_floats(entry).mul(whole_weights[j]))
     }
+
+    sum = sum.add(row_sum.mul(whole_weights[i]))
   }
 
-  sum.value()
+  one = Integer.from_int(1).shl(3 * fraction_bits)
+  sum.divide_to_float(one) else F64(sum.sign()) * F64.infinity()
+}
+
+// Every finite float is a whole multiple of 2 to the power of minus this.
+const fraction_bits = 1074
+
+fn in_smallest_floats(value: F64) -> Integer {
+  (fraction, exponent) = value.frexp()
+  digits = Integer.from_float(fraction.ldexp(53)) else panic("the value isn't finite")
+  digits.shl(exponent + fraction_bits).shr(53)
 }

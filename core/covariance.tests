@@ -1,3 +1,4 @@
+import big { Integer }
 import random
 
 const pair: List<Text> = ["a", "b"]
@@ -11,17 +12,44 @@ fn refusal_of(covariance: [List<F64>]) -> Refusal? {
 
 fn expect_impossible(covariance: [List<F64>]) {
   some(:impossible(combination)) = refusal_of(covariance) else panic("it wasn't called impossible")
-  var variance = 0.0, size = 0.0
+  expect_shows_flaw(combination, covariance)
+}
+
+// Works out the variance of the reported terms in fractions, sharing no code with the package.
+fn expect_shows_flaw(combination: Combination, covariance: [List<F64>]) {
+  var sum = Fraction.new(0.0)
   for (first, first_weight) in combination.terms {
     for (second, second_weight) in combination.terms {
-      term = first_weight * covariance[position(first)][position(second)] * second_weight
-      variance += term
-      size += term.abs()
+      entry = Fraction.new(covariance[position(first)][position(second)])
+      sum = sum.plus(entry.times(Fraction.new(first_weight)).times(Fraction.new(second_weight)))
     }
   }
 
-  expect variance < 0.0
-  expect combination.variance.is_near(variance, 1e-14 * size)
+  expect sum.numerator.sign() == -1
+  rounded = sum.numerator.divide_to_float(Integer.from_int(1).shl(sum.halvings))
+  expect combination.variance == (rounded else -F64.infinity())
+  expect combination.terms.all(((_, weight)) => 0.0 < weight.abs() <= 1.0)
+  expect combination.terms.any(((_, weight)) => weight.abs() == 1.0)
+}
+
+// Its denominator is a power of two.
+type Fraction { numerator: Integer, halvings: Size }
+
+fn Fraction.new(value: F64) -> Fraction {
+  var whole = value, halvings = 0
+  while whole != whole.floor() { (whole, halvings) = (2.0 * whole, halvings + 1) }
+  Fraction { numerator: Integer.from_float(whole) else panic("it isn't finite"), halvings }
+}
+
+fn Fraction.times(self, other: Fraction) -> Fraction {
+  Fraction { numerator: @numerator.mul(other.numerator), halvings: @halvings + other.halvings }
+}
+
+fn Fraction.plus(self, other: Fraction) -> Fraction {
+  halvings = max(@halvings, other.halvings)
+  numerator =
+    @numerator.shl(halvings - @halvings).add(other.numerator.shl(halvings - other.halvings))
+  Fraction { numerator, halvings }
 }
 
 fn position(name: Str) -> Int { name.to_int() else panic("the name isn't a position") }
@@ -72,4 +100,32 @@ test "a slight flaw that takes every variable to show is found, in any units" (s
 
 test "a flaw whose variance is too small for a float is still refused" {
   expect checked_factor(pair, [[0.0, 1e-200], [1e-200, 1.0]]) fails :beyond_precision
+}
+
+// Products of such numbers underflow, and this matrix was once called impossible.
+test "a singular covariance is accepted even where its entries are the smallest floats" {
+  unit = F64.from_bits(1) * each(1.0, 1e3, 1e6, 1e10)
+  rows: List<List<F64>> = [[10.0, -8.0, -14.0], [-8.0, 10.0, 10.0], [-14.0, 10.0, 20.0]]
+  expect refusal_of(rows.map(row => row.map(entry => entry * unit))) is none
+}
+
+type Power = Int where -1074 <= it <= 1000
+
+// Scaling by a power of two is exact, so it can't change whether a matrix is a covariance.
+test "a matrix is judged alike, and its flaw is reported exactly, at any scale" (
+  seed: u32,
+  power: Power,
+) {
+  var rng = random.new(seed)
+  loadings = List.filled_by(4, _ => (rng.between(-9, 9), rng.between(-9, 9)))
+  var rows =
+    loadings.map(first => loadings.map(second => { F64(first.0 * second.0 + first.1 * second.1) }))
+
+  expect refusal_of(rows.map(row => row.map(entry => entry.ldexp(power)))) is none
+
+  // Four variables on two shocks have no variance to spare.
+  for i in 0..4 { rows[i][i] -= 1.0 }
+  scaled = rows.map(row => row.map(entry => entry.ldexp(power)))
+  if power < -1000 and refusal_of(scaled) is some(:beyond_precision) { return }
+  expect_impossible(scaled)
 }
