@@ -4,7 +4,7 @@ pub module
 
 import math
 import random
-import ./core/covariance { checked_factor }
+import ./core/covariance { checked_factor, shows_flaw }
 import ./core/equation { Equation }
 import ./core/evidence { Evidence, Fact }
 import ./core/posterior { Unsolved }
@@ -37,6 +37,8 @@ pub type Model {
 // The means, and the covariance's rows and columns, are in the order of the names. The covariance
 // may be singular, as it is when one variable is the sum of others.
 pub fn Model.new(names: [Text], means: [F64], covariance: [List<F64>]) -> Model fails Refusal {
+  claim if fails :impossible(combination) { shows_flaw(combination, names, covariance) }
+
   for at, name in names {
     if names[..at].has(name) { fail :repeated_name(name) }
   }

@@ -5,6 +5,8 @@ import ./refusal { Combination, Refusal }
 import ./vector
 
 pub fn checked_factor(names: [Text], covariance: [List<F64>]) -> Factor fails Refusal {
+  claim if fails :impossible(combination) { shows_flaw(combination, names, covariance) }
+
   if covariance.size != names.size or covariance.any(row => row.size != names.size) {
     fail :wrong_size
   }
@@ -31,29 +33,34 @@ fn is_asymmetric_at(covariance: [List<F64>], i: Int, j: Int) -> Bool {
 // Labels the combination that the factoring found, and scales its largest weight to 1. Returns none
 // if its variance isn't really negative, which the factoring's own rounding could have hidden.
 fn confirm(names: [Text], covariance: [List<F64>], found: [F64]) -> Combination? {
-  claim if result is some(combination) { combination.variance < 0.0 }
+  claim if result is some(combination) { shows_flaw(combination, names, covariance) }
 
   largest = vector.largest_magnitude(found)
-  weights = found.map(weight => weight / largest)
-  if weights.any(weight => not weight.is_finite()) { return none }
-  variance = exact_variance(covariance, weights)
-  if not (variance < 0.0) { return none }
+  scaled = List.filled_by(names.size, i => (copy names[i], found[i] / largest))
+  if scaled.any(((_, weight)) => not weight.is_finite()) { return none }
 
-  terms = List.filled_by(names.size, i => (copy names[i], weights[i]))
-  Combination { terms: terms.filter(((_, weight)) => weight != 0.0), variance }
+  terms = scaled.filter(((_, weight)) => weight != 0.0)
+  variance = exact_variance(terms, names, covariance)
+  if variance < 0.0 { Combination { terms, variance } } else { none }
+}
+
+// The reported variance is that of the reported terms, and it's negative.
+pub spec fn shows_flaw(combination: Combination, names: [Text], covariance: [List<F64>]) -> Bool {
+  combination.variance < 0.0
+    and identical(combination.variance, exact_variance(combination.terms, names, covariance))
 }
 
 // Rounds only once, at the end, so neither cancellation nor underflow can change the sign.
-fn exact_variance(covariance: [List<F64>], weights: [F64]) -> F64 {
-  whole_weights = weights.map(in_smallest_floats)
-  var sum = Integer.from_int(0)
-  for i, row in covariance {
-    var row_sum = Integer.from_int(0)
-    for j, entry in row {
-      row_sum = row_sum.add(in_smallest_floats(entry).mul(whole_weights[j]))
-    }
+fn exact_variance(terms: [(Text, F64)], names: [Text], covariance: [List<F64>]) -> F64 {
+  weights = terms.map(((name, weight)) => {
+    (names.find(name) else panic("the name is unknown"), in_smallest_floats(weight))
+  })
 
-    sum = sum.add(row_sum.mul(whole_weights[i]))
+  var sum = Integer.from_int(0)
+  for (i, first) in weights {
+    for (j, second) in weights {
+      sum = sum.add(in_smallest_floats(covariance[i][j]).mul(first).mul(second))
+    }
   }
 
   one = Integer.from_int(1).shl(3 * fraction_bits)

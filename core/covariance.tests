@@ -129,3 +129,13 @@ test "a matrix is judged alike, and its flaw is reported exactly, at any scale" 
   if power < -1000 and refusal_of(scaled) is some(:beyond_precision) { return }
   expect_impossible(scaled)
 }
+
+type Exponent = Int where -323 <= it <= 308
+
+test "a flaw is reported exactly, however far apart the entries are" (exponents: [Exponent; 6]) {
+  [a, b, c, x, y, z] = exponents.map(power => F64.from_decimal(1, power)) else panic("six")
+  covariance: List<List<F64>> = [[a, x, -y], [x, b, z], [-y, z, c]]
+  if refusal_of(covariance) is some(:impossible(combination)) {
+    expect_shows_flaw(combination, covariance)
+  }
+}
