@@ -1,4 +1,5 @@
 import big { Integer }
+import math
 import random
 
 const pair: List<Text> = ["a", "b"]
@@ -67,6 +68,33 @@ test "rounding makes a covariance neither asymmetric nor impossible" {
   expect_impossible([[1.0, 1.0 + 1e-11], [1.0 + 1e-11, 1.0]])
 }
 
+type Count = Int where 2 <= it <= 40
+
+test "the halves may differ by 1e-12 in a correlation, anywhere and in any units" (
+  seed: u32,
+  size: Count,
+) {
+  var rng = random.new(seed)
+  names = List.filled_by(size, i => "{i}")
+  typical = rng.between(-100, 100)
+  units = List.filled_by(size, _ => F64(10).powi(typical + rng.between(-20, 20)))
+  var covariance = List.filled_by(size, i => vector.along_axis(size, i, units[i] * units[i]))
+  [i, j] = rng.sample(List.filled_by(size, at => at), 2) else panic("there are two")
+  scale = each(-1.0, 1.0) * units[i] * units[j]
+
+  covariance[i][j] = 1.1e-12 * scale
+  expect refusal_of(covariance) == :not_symmetric(names[min(i, j)], names[max(i, j)])
+
+  // The other half is 0, and the two are averaged.
+  covariance[i][j] = 0.9e-12 * scale
+  loadings = checked_factor(names, covariance).loadings
+  expect (math.dot(loadings[i], loadings[j]) / scale).is_near(0.45e-12, 1e-15)
+}
+
+test "a constant's covariances have no room to differ" {
+  expect checked_factor(pair, [[0.0, 1e-30], [0.0, 1e30]]) fails :not_symmetric("a", "b")
+}
+
 test "the refusal names only the variables that take part" {
   reason = refusal_of([[5.0, 0.0, 0.0], [0.0, 1.0, 3.0], [0.0, 3.0, 4.0]]) else panic("accepted")
   expect "{reason}" == "the covariance is impossible: 1 * 1 + -0.5 * 2 would have a variance of -1"
@@ -91,7 +119,7 @@ test "every small 3 by 3 matrix is judged as its minors say" {
 // Of n variables, each two can have a correlation of -1 / (n - 1), and no less.
 test "a slight flaw that takes every variable to show is found, in any units" (seed: u32) {
   var rng = random.new(seed)
-  units = List.filled_by(rng.between(3, 60), _ => F64(10).powi(rng.between(-30, 30)))
+  units = List.filled_by(rng.between(3, 60), _ => F64(10).powi(rng.between(-100, 100)))
   correlation = -(1.0 + 1e-9) / F64(units.size - 1)
   expect_impossible(List.filled_by(units.size, i => {
     List.filled_by(units.size, j => units[i] * units[j] * (if i == j { 1.0 } else { correlation }))
