@@ -31,8 +31,10 @@ pub type Model {
   claim @variables.size == @names.size and @prior.means.size == @names.size
   claim samples.are_distinct(@names)
   claim @evidence.is_kept_by(@variables)
-  // An observation is never changed or forgotten.
+  claim @evidence.has_totals_met_by(@variables, @prior)
+  // An observation or a total is never changed or forgotten.
   claim every method { @evidence.has_observations_of((old self).evidence) }
+  claim every method { @evidence.has_totals_of((old self).evidence) }
 
 // The means, and the covariance's rows and columns, are in the order of the names. The covariance
 // may be singular, as it is when one variable is the sum of others.
@@ -70,6 +72,7 @@ pub fn Model.observe(edit self, name: Str, value: F64) fails Refusal {
 // Learns that these variables add up to the total. If it's refused, the model is left as it was.
 pub fn Model.observe_total(edit self, names: [Text], total: F64) fails Refusal {
   claim if fails { identical(self, old self) }
+  claim if succeeds { @has_total(names.map(name => (name, 1.0)), total) }
 
   @observe_weighted_total(names.map(name => (copy name, 1.0)), total)
 }
@@ -78,6 +81,7 @@ pub fn Model.observe_total(edit self, names: [Text], total: F64) fails Refusal {
 // it's refused, the model is left as it was.
 pub fn Model.observe_weighted_total(edit self, terms: [(Text, F64)], total: F64) fails Refusal {
   claim if fails { identical(self, old self) }
+  claim if succeeds { @has_total(terms, total) }
 
   weights = @weights_of(terms)
   if not total.is_finite() { fail :not_finite }
@@ -161,14 +165,43 @@ pub spec fn Model.observation(self, name: Str) -> F64? {
   @evidence.observed[at]
 }
 
+// This total is part of the evidence.
+pub spec fn Model.has_total(self, terms: [(Text, F64)], total: F64) -> Bool {
+  any equation in @evidence.totals {
+    equation.value == total and are_weights_of(equation.weights, terms, @names)
+  }
+}
+
+// Each term's variable has that term's weight, and every other variable has none.
+spec fn are_weights_of(weights: [F64], terms: [(Text, F64)], names: [Text]) -> Bool {
+  weights.size == names.size
+    and (every term in terms { names.has(term.0) })
+    and every at, name in names {
+      (every term in terms { term.0 != name or weights[at] == term.1 })
+        and (weights[at] == 0.0 or any term in terms { term.0 == name })
+    }
+}
+
 fn Model.position(self, name: Str) -> Int fails Refusal {
   @names.find_where(each => each == name) else fail :unknown_name(name)
 }
 
 // Returns a weight for every variable.
 fn Model.weights_of(self, terms: [(Text, F64)]) -> List<F64> fails Refusal {
+  claim if succeeds { are_weights_of(result, terms, @names) }
+
   var weights: List<F64?> = List.filled(@names.size, none)
-  for (name, weight) in terms {
+  for done, (name, weight) in terms {
+    invariant weights.size == @names.size
+    invariant every term in terms[..done] { @names.has(term.0) }
+    invariant every i, label in @names {
+      every term in terms[..done] { term.0 != label or weights[i] == term.1 }
+    }
+
+    invariant every i, label in @names {
+      weights[i] is none or any term in terms[..done] { term.0 == label }
+    }
+
     at = @position(name)
     if weights[at] is not none { fail :repeated_name(name) }
     if not weight.is_finite() { fail :not_finite }

@@ -33,6 +33,24 @@ pub fn observe_then_draw(
   model.draw(edit rng, count).labeled()
 }
 
+// An accepted total stays in the evidence, whatever is stated later. Model's own claims say that
+// the means meet every total that's there.
+pub fn state_then_continue(
+  edit model: Model,
+  terms: [(Text, F64)],
+  total: F64,
+  later: [Statement],
+) {
+  claim if succeeds { model.has_total(terms, total) }
+
+  model.observe_weighted_total(terms, total)
+  for statement in later {
+    invariant model.has_total(terms, total)
+
+    tell(edit model, statement) catch _ {}
+  }
+}
+
 fn tell(edit model: Model, statement: Statement) {
   match statement {
     :value(name, value) => model.observe(name, value)

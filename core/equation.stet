@@ -20,6 +20,10 @@ pub fn Equation.fixing(variable_count: Size, variable: Int, value: F64) -> Equat
 // Moves the observed variables' terms into the value. The equation then has to hold for exactly
 // what was observed, and how vague those variables once were no longer blurs it.
 pub fn Equation.substituting(self, observed: [F64?]) -> Equation {
+  claim result.weights.size == @weights.size and every at, observation in observed {
+    identical(result.weights.get(at), if observation is none { @weights.get(at) } else { 0.0 })
+  }
+
   var weights = copy @weights, known = List.filled(observed.size, 0.0), known_size = @known_size
   for at, observation in observed {
     value = observation else continue

@@ -2,7 +2,7 @@
 import ./equation { Equation }
 import ./posterior { Unsolved }
 import ./prior { Prior }
-import ./variable { Variable }
+import ./variable { Variable, means_of }
 
 // One piece of evidence. A variable is given by its position.
 pub type Fact = observed(Int, F64) | total(Equation)
@@ -32,9 +32,11 @@ pub fn Evidence.and_also(self, fact: Fact) -> Evidence fails Unsolved {
 pub fn Evidence.apply(self, prior: Prior) -> List<Variable> fails Unsolved {
   require @observed.size == prior.means.size
 
-  claim if succeeds { @is_kept_by(result) }
+  claim if succeeds { @is_kept_by(result) and @has_totals_met_by(result, prior) }
 
   var variables = posterior.condition(prior, @equations())
+  spec solved = means_of(variables)
+  prove every total in @totals { total.substituting(@observed).holds(prior, solved) }
   for at, observed in @observed {
     if observed is some(value) { variables[at] = Variable { mean: value, loadings: none } }
   }
@@ -63,5 +65,23 @@ pub spec fn Evidence.is_kept_by(self, variables: [Variable]) -> Bool {
 pub spec fn Evidence.has_observations_of(self, earlier: Evidence) -> Bool {
   @observed.size == earlier.observed.size and every at, observed in earlier.observed {
     observed is none or identical(@observed[at], observed)
+  }
+}
+
+pub spec fn Evidence.has_totals_of(self, earlier: Evidence) -> Bool {
+  every total in earlier.totals {
+    any kept in @totals { identical(kept, total) }
+  }
+}
+
+// Each total holds for the observed values and the other variables' means. An observed variable has
+// no weight once it's substituted, so it doesn't matter what `means` has for it.
+pub spec fn Evidence.has_totals_met_by(self, variables: [Variable], prior: Prior) -> Bool {
+  any means: List<F64> {
+    means.size == variables.size
+      and (every at, variable in variables {
+        @observed.get(at) is some(some(_)) or identical(means[at], variable.mean)
+      })
+      and every total in @totals { total.substituting(@observed).holds(prior, means) }
   }
 }

@@ -3,7 +3,7 @@
 import ./elimination { Elimination, Row, Source, Step, eliminate }
 import ./equation { Equation }
 import ./prior { Prior }
-import ./variable { Variable }
+import ./variable { Variable, means_of }
 import ./vector
 
 pub type Unsolved = inconsistent | beyond_precision
@@ -16,6 +16,9 @@ const doubt_limit = 5.0
 
 pub fn condition(prior: Prior, equations: [Equation]) -> List<Variable> fails Unsolved {
   claim if succeeds { result.size == prior.means.size }
+  claim if succeeds {
+    every equation in equations { equation.holds(prior, means_of(result)) }
+  }
 
   found = eliminate(prior, equations, prior.factor.rank())
   means = solve_means(prior, found.steps)

@@ -23,3 +23,5 @@ pub fn Variable.covariance(self, other: Variable) -> F64 {
 pub fn Variable.value_at(self, shocks: [F64]) -> F64 {
   if @loadings is some(loadings) { @mean + math.dot(loadings, shocks) } else { @mean }
 }
+
+pub fn means_of(variables: [Variable]) -> List<F64> { variables.map(variable => variable.mean) }

@@ -1,5 +1,5 @@
 import random
-import ./helpers { expect_estimate, from_loadings, independent }
+import ./helpers { expect_estimate, from_loadings, independent, names }
 
 test "a total's surprise is shared out in proportion to variance" {
   var model = independent([3.0, 4.0, 1.0]), rng = random.new(1)
@@ -84,4 +84,14 @@ test "a weight that takes a spread out of a float's range is refused" {
   var model = independent([1e-150, 1e150])
   expect model.observe_weighted_total([("a", 1e-200)], 0.0) fails :beyond_precision
   expect model.observe_weighted_total([("b", 1e200)], 0.0) fails :beyond_precision
+}
+
+test "the first of many totals still holds after the last" {
+  var model = independent([1.0; 61]), rng = random.new(1)
+  labels = names(61)
+  for i in 0..60 { model.observe_total(labels[i..i + 2], F64(i)) }
+  expect model.observe_total(labels[..2], 0.001) fails :contradiction(_)
+  for row in model.draw(edit rng, 10).rows {
+    for i in 0..60 { expect (row[i] + row[i + 1]).is_near(F64(i), 1e-12) }
+  }
 }
