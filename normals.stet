@@ -11,7 +11,7 @@ import ./core/posterior { Unsolved }
 import ./core/prior { Prior }
 import ./core/refusal
 import ./core/samples
-import ./core/variable { Variable }
+import ./core/variable { Variable, means_of }
 
 pub type Refusal = refusal.Refusal
 pub type Combination = refusal.Combination
@@ -60,6 +60,9 @@ pub fn Model.observe(edit self, name: Str, value: F64) fails Refusal {
   }
 
   claim if (old self).observation(name) is some(earlier) and earlier != value { fails }
+  claim if fails :contradiction(conflict) {
+    identical(conflict, Conflict { stated: value, implied: @mean(name) })
+  }
 
   at = @position(name)
   if not value.is_finite() { fail :not_finite }
@@ -73,6 +76,9 @@ pub fn Model.observe(edit self, name: Str, value: F64) fails Refusal {
 pub fn Model.observe_total(edit self, names: [Text], total: F64) fails Refusal {
   claim if fails { identical(self, old self) }
   claim if succeeds { @has_total(names.map(name => (name, 1.0)), total) }
+  claim if fails :contradiction(conflict) {
+    @is_conflict_over(conflict, names.map(name => (name, 1.0)), total)
+  }
 
   @observe_weighted_total(names.map(name => (copy name, 1.0)), total)
 }
@@ -82,12 +88,13 @@ pub fn Model.observe_total(edit self, names: [Text], total: F64) fails Refusal {
 pub fn Model.observe_weighted_total(edit self, terms: [(Text, F64)], total: F64) fails Refusal {
   claim if fails { identical(self, old self) }
   claim if succeeds { @has_total(terms, total) }
+  claim if fails :contradiction(conflict) { @is_conflict_over(conflict, terms, total) }
 
   weights = @weights_of(terms)
   if not total.is_finite() { fail :not_finite }
 
   @learn(:total(Equation { weights, value: total })) catch unsolved {
-    implied = math.exact_dot(weights, @variables.map(variable => variable.mean))
+    implied = math.exact_dot(weights, means_of(@variables))
     fail refusal_for(unsolved, Conflict { stated: total, implied })
   }
 }
@@ -169,6 +176,14 @@ pub spec fn Model.observation(self, name: Str) -> F64? {
 pub spec fn Model.has_total(self, terms: [(Text, F64)], total: F64) -> Bool {
   any equation in @evidence.totals {
     equation.value == total and are_weights_of(equation.weights, terms, @names)
+  }
+}
+
+// The conflict has the stated total, and what the same terms add up to in the means.
+spec fn Model.is_conflict_over(self, conflict: Conflict, terms: [(Text, F64)], total: F64) -> Bool {
+  identical(conflict.stated, total) and any weights: List<F64> {
+    are_weights_of(weights, terms, @names)
+      and identical(conflict.implied, math.exact_dot(weights, means_of(@variables)))
   }
 }
 

@@ -38,6 +38,20 @@ fn expect_draws_obey(world: World, model: Model, told: [Statement], edit rng: Rn
   }
 }
 
+// Misstates a total that's already known, and expects the refusal to give both figures.
+fn expect_contradiction(world: World, model: Model, truth: Statement, error: Int) {
+  lie = Statement { ..truth, total: truth.total + error }
+  var trial = copy model
+  world.tell(edit trial, lie) catch :contradiction(conflict) {
+    (stated, implied) = (world.figure(lie), world.figure(truth))
+    expect conflict.stated == stated
+    expect conflict.implied.is_near(implied, 1e-4 * (stated - implied).abs())
+    return
+  }
+
+  panic("a contradiction was accepted")
+}
+
 fn compare(seed: Int, size: Size, decades: Size) {
   var rng = random.new(seed)
   world = World.new(edit rng, size, decades)
@@ -47,8 +61,7 @@ fn compare(seed: Int, size: Size, decades: Size) {
     statement = world.true_statement(edit rng, told)
     if exact.knows_total(statement.weights) {
       error = (1e-4 * world.size_of(statement, model, told)).to_int() else panic("it's too large")
-      lie = Statement { ..statement, total: statement.total + error + 1 }
-      expect world.tell(edit model, lie) fails :contradiction(_)
+      expect_contradiction(world, model, statement, error + 1)
     }
 
     world.tell(edit model, statement)

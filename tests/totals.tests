@@ -1,3 +1,4 @@
+import normals { Conflict }
 import random
 import ./helpers { expect_estimate, from_loadings, independent, names }
 
@@ -37,6 +38,16 @@ test "a grand total has to agree with its subtotals, though every variable is fr
   for earlier in before {
     expect_estimate(model, earlier.name, earlier.mean, earlier.spread)
   }
+}
+
+test "a contradiction gives the stated total, and the one that the weights and means imply" {
+  var model = from_loadings([1.0, 2.0], [[1.0, 0.0], [0.0, 1.0]])
+  model.observe("a", 7.0)
+  model.observe("b", -3.0)
+  conflict = Conflict { stated: 5.0, implied: -12.5 }
+  expect model.observe_weighted_total([("b", -0.5), ("a", -2.0)], 5.0) fails :contradiction(
+    conflict
+  )
 }
 
 test "a total has to agree with one that the covariance implies" {

@@ -69,6 +69,11 @@ pub fn World.observation(self, statement: Statement) -> (Int, F64)? {
   (i, F64(statement.total) / F64(statement.weights[i]) * @units[i])
 }
 
+// The number that the package is given.
+pub fn World.figure(self, statement: Statement) -> F64 {
+  if @observation(statement) is some((_, value)) { value } else { F64(statement.total) }
+}
+
 pub fn World.tell(self, edit model: Model, statement: Statement) {
   labels = names(@means.size)
   if @observation(statement) is some((i, value)) {
