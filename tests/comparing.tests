@@ -83,3 +83,62 @@ test "three dozen variables agree with the exact model" {
   set_time_limit(120s)
   compare(each(0..4), 36, 1)
 }
+
+// How far README.md lets a weighted sum be from its exact value, where spreads are far apart.
+fn limit(world: World, model: Model, exact: Exact, told: [Statement], statement: Statement) -> F64 {
+  split = exact.split(statement.weights)
+  var totals_size = world.size_of(statement, model, told), relation_size = 0.0
+  for at, multiple in split.multiples {
+    totals_size += multiple.abs() * world.size_of(told[at], model, told)
+  }
+
+  for i, weight in split.rest { relation_size += weight.abs() * world.spread(i) }
+  1e-6 * relation_size + 2e-12 * totals_size
+}
+
+fn expect_within_limits(world: World, model: Model, exact: Exact, told: [Statement]) {
+  for i, estimate in model.estimates() {
+    alone = world.truth_about(List.filled_by(world.units.size, j => if j == i { 1 } else { 0 }))
+    allowed = limit(world, model, exact, told, alone)
+    expect (estimate.mean / world.units[i]).is_near(exact.mean(i), allowed)
+    expect (estimate.spread / world.units[i]).is_near(exact.covariance(i, i).sqrt(), allowed)
+  }
+}
+
+// The truth is always accepted, and a lie is refused once it's past the limit.
+fn compare_far_apart(seed: Int, size: Size, decades: Size) {
+  var rng = random.new(seed)
+  world = World.with_sums(edit rng, size, decades)
+  var model = world.model(), exact = Exact.new(world.means, world.covariance)
+  var told = List<Statement>()
+  for _ in 0..size + 4 {
+    statement = world.true_statement(edit rng, told)
+    if exact.knows_total(statement.weights) {
+      miss = max(limit(world, model, exact, told, statement), 1e-30)
+      for scale in [-1.0, 1.0, 1e3] {
+        expect world.tell(edit model, statement, scale * miss) fails :contradiction(_)
+      }
+    }
+
+    world.tell(edit model, statement)
+    exact.observe(statement.weights, statement.total)
+    told.push(statement)
+    expect_within_limits(world, model, exact, told)
+    expect_draws_obey(world, model, told, edit rng)
+  }
+}
+
+type ManyDecades = Int where 3 <= it <= 6
+
+test "a few variables whose spreads are far apart stay within the limits" (
+  seed: u32,
+  size: Few,
+  decades: ManyDecades,
+) {
+  compare_far_apart(seed, size, decades)
+}
+
+test "three dozen variables whose spreads are far apart stay within the limits" {
+  set_time_limit(120s)
+  compare_far_apart(each(0..2), 36, 6)
+}

@@ -2,13 +2,23 @@
 // fractions. It has no factor and no tolerance, and shares no code with the package.
 import big { Integer }
 
-// The means and covariances are numerators, over one denominator.
-pub type Exact { means: List<Integer>, covariances: List<List<Integer>>, denominator: Integer }
+// All the Integers are numerators, over one denominator.
+pub type Exact {
+  means: List<Integer>,
+  covariances: List<List<Integer>>,
+  totals: List<List<Int>> = [],  // The weights of each total that it has been told.
+  gains: List<List<Integer>>,    // How far each variable's mean moves with each of those totals.
+  denominator: Integer,
+}
+
+// A weighted sum, split into a multiple of each total so far, and the weights that are left over.
+pub data Split { multiples: List<F64>, rest: List<F64> }
 
 pub fn Exact.new(means: [Int], covariance: [List<Int>]) -> Exact {
   Exact {
     means: means.map(Integer.from_int),
     covariances: covariance.map(row => row.map(Integer.from_int)),
+    gains: means.map(_ => List<Integer>()),
     denominator: Integer.from_int(1),
   }
 }
@@ -21,14 +31,34 @@ pub fn Exact.knows_total(self, weights: [Int]) -> Bool {
   weighted(@covariances.map(row => weighted(row, weights)), weights).is_zero()
 }
 
+// The rest is independent of the totals. If the sum is known, it's a relation in the covariance.
+pub fn Exact.split(self, weights: [Int]) -> Split {
+  multiples = @multiples(weights)
+  rest = List.filled_by(weights.size, i => {
+    @denominator.mul_int(weights[i]).sub(weighted(multiples, @totals.map(total => total[i])))
+  })
+
+  Split {
+    multiples: multiples.map(each => @to_float(each)),
+    rest: rest.map(each => @to_float(each)),
+  }
+}
+
+fn Exact.multiples(self, weights: [Int]) -> List<Integer> {
+  List.filled_by(@totals.size, at => weighted(@gains.map(row => row[at]), weights))
+}
+
 // Given a total t, E[x] gains Cov(x, t) (t - E[t]) / Var(t), and Cov(x, y) loses
 // Cov(x, t) Cov(y, t) / Var(t). The old denominator always cancels (Bareiss, 1968).
 pub fn Exact.observe(edit self, weights: [Int], total: Int) {
   with_total = @covariances.map(row => weighted(row, weights))
   variance = weighted(with_total, weights)
   surprise = @denominator.mul_int(total).sub(weighted(@means, weights))
+  multiples = @multiples(weights)
+  @totals.push(weights)
   if variance.is_zero() {
     expect surprise.is_zero()
+    for edit row in @gains { row.push(Integer.from_int(0)) }
     return
   }
 
@@ -37,6 +67,12 @@ pub fn Exact.observe(edit self, weights: [Int], total: Int) {
     for j, second in with_total {
       @covariances[i][j] = @cancel(@covariances[i][j].mul(variance).sub(first.mul(second)))
     }
+
+    for at, multiple in multiples {
+      @gains[i][at] = @cancel(@gains[i][at].mul(variance).sub(first.mul(multiple)))
+    }
+
+    @gains[i].push(first)
   }
 
   @denominator = variance

@@ -37,6 +37,36 @@ test "a relation that only the covariance implies has slack, until it's stated" 
   expect model.observe_weighted_total(terms, 7e-7 + 1e-10) fails :contradiction(_)
 }
 
+test "a covariance that isn't quite singular gives a relation up to 1e-5 of slack" {
+  var model = from_loadings([0.0, 0.0], [[1.0, 0.0], [1.0, 0.99e-6]])
+  model.observe("a", 0.0)
+  expect model.determined() == ["a", "b"]
+  expect model.observe("b", 1e-5) fails :contradiction(_)
+  model.observe("b", 9e-6)
+}
+
+// README.md's example. The covariance implies e = b + c, and d follows from the evidence only by
+// 3,500 times that relation. Its terms' spreads then add up to 6.3e6.
+test "a relation's slack is magnified in what follows from it, until the relation is stated" {
+  var model = from_loadings(
+    [24.48, -793.53, 618.21, 735.61, 958.81],
+    [[8.0, 0.0], [0.03, -0.08], [0.0, -900.0], [-70.0, -90.0], [0.03, -900.08]],
+  )
+
+  model.observe("c", -371.79)
+  model.observe_weighted_total([("b", -1.0), ("c", -2.0), ("e", 3.0)], 1443.34)
+  expect model.determined().has("d")
+  expect model.mean("d").is_near(664.61, 1e-6)
+  sign = each(-1.0, 1.0)
+  expect model.observe("d", 664.61 + sign * 6.3) fails :contradiction(_)
+  var lenient = copy model
+  lenient.observe("d", 664.61 + sign * 0.07)
+
+  model.observe_weighted_total([("e", 1.0), ("b", -1.0), ("c", -1.0)], 1134.13)
+  expect model.observe("d", 664.61 + sign * 0.07) fails :contradiction(_)
+  model.observe("d", 664.61)
+}
+
 // The factor leaves out up to a millionth of a spread, and extrapolating along the curve magnifies
 // that about a thousand times.
 test "every point of a smooth curve can be observed, though rounding hides most of its freedom" {

@@ -16,13 +16,34 @@ pub data Statement { weights: List<Int>, total: Int }
 
 // Before units, the variables' spreads differ by up to `decades` powers of ten.
 pub fn World.new(edit rng: Rng, size: Size, decades: Size) -> World {
+  loadings = random_loadings(edit rng, size, decades)
+  World.from_loadings(edit rng, loadings)
+}
+
+// Some variables are sums of two others, so a small one can hide in the difference of large ones.
+pub fn World.with_sums(edit rng: Rng, size: Size, decades: Size) -> World {
+  var loadings = random_loadings(edit rng, size, decades)
+  for i in 2..size {
+    if rng.chance(0.6) { continue }
+    (first, second, sign) = (rng.below(i), rng.below(i), 2 * rng.below(2) - 1)
+    loadings[i] =
+      List.filled_by(loadings[i].size, at => loadings[first][at] + sign * loadings[second][at])
+  }
+
+  World.from_loadings(edit rng, loadings)
+}
+
+fn random_loadings(edit rng: Rng, size: Size, decades: Size) -> List<List<Int>> {
   rank = rng.between(size / 2, size + 2)
   density = max(rng.float(), 0.2)
-  loadings = List.filled_by(size, _ => {
+  List.filled_by(size, _ => {
     scale = 10.pow(rng.between(0, decades))
     List.filled_by(rank, _ => if rng.chance(density) { scale * rng.between(-3, 3) } else { 0 })
   })
+}
 
+fn World.from_loadings(edit rng: Rng, loadings: [List<Int>]) -> World {
+  (size, rank) = (loadings.size, loadings[0].size)
   means = List.filled_by(size, _ => rng.between(-1, 1) * rng.below(1000))
   shocks = List.filled_by(rank, _ => rng.between(-3, 3))
   World {
@@ -74,14 +95,15 @@ pub fn World.figure(self, statement: Statement) -> F64 {
   if @observation(statement) is some((_, value)) { value } else { F64(statement.total) }
 }
 
-pub fn World.tell(self, edit model: Model, statement: Statement) {
+// States a total that's off by `miss`.
+pub fn World.tell(self, edit model: Model, statement: Statement, miss: F64 = 0.0) {
   labels = names(@means.size)
   if @observation(statement) is some((i, value)) {
-    model.observe(labels[i], value)
+    model.observe(labels[i], value + miss / F64(statement.weights[i]) * @units[i])
   } else {
     terms =
       List.filled_by(labels.size, i => (copy labels[i], F64(statement.weights[i]) / @units[i]))
-    model.observe_weighted_total(terms, F64(statement.total))
+    model.observe_weighted_total(terms, F64(statement.total) + miss)
   }
 }
 
