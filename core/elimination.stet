@@ -24,8 +24,15 @@ pub data Row {
 // An equation is met with the variables' freedom, or else with a doubt of the given spread.
 pub type Source = freedom | doubt(F64)
 
-// One equation's effect. Each variable's mean moves by its gain times the equation's shortfall.
-pub data Step { equation: Equation, source: Source, gains: List<F64> }
+// One equation's effect. Each variable's mean moves by its gain times the equation's shortfall. An
+// earlier equation that was met with a doubt stays met by moving that doubt, by its drag times the
+// shortfall.
+pub data Step {
+  equation: Equation,
+  source: Source,
+  gains: List<F64>,
+  drags: List<F64>,  // An item for each earlier step.
+}
 
 // There's a row for each variable. An equation that follows from the others has no step.
 pub data Elimination { rows: List<Row>, steps: List<Step> }
@@ -41,6 +48,7 @@ pub fn eliminate(prior: Prior, equations: [Equation], freedom: Size) -> Eliminat
     size: equation.size(prior, prior.means),
   })
 
+  var offsets = List<Row?>()  // For each step that used a doubt, how that doubt now varies.
   while next_pivot(pending, freedom_left) is some((at, source)) {
     decreases pending.size
 
@@ -49,7 +57,13 @@ pub fn eliminate(prior: Prior, equations: [Equation], freedom: Size) -> Eliminat
     var gains = List<F64>()
     for edit row in rows { gains.push(row.take_out(pivot, source, regression)) }
     for edit other in pending { _ = other.row.take_out(pivot, source, regression) }
-    steps.push(Step { equation, source, gains })
+    var drags = List.filled(offsets.size, 0.0)
+    for i in 0..offsets.size {
+      if edit offsets[i] is some(offset) { drags[i] = offset.take_out(pivot, source, regression) }
+    }
+
+    steps.push(Step { equation, source, gains, drags })
+    offsets.push(if source is :doubt(_) { pivot.offset() } else { none })
     if source is :freedom { freedom_left -= 1 }
   }
 
@@ -114,6 +128,11 @@ fn Row.part(self, source: Source) -> [F64] {
     :freedom => @loadings
     :doubt(_) => @doubts
   }
+}
+
+// Returns how this row's doubt has to vary, to cancel its loadings and keep it still.
+fn Row.offset(self) -> Row {
+  Row { loadings: @loadings.map(loading => -loading), doubts: @doubts.map(_ => 0.0), rounding: 0.0 }
 }
 
 // Subtracts the multiple of the pivot that best explains this row, and returns that multiple.

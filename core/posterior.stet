@@ -43,6 +43,7 @@ fn solve_means(prior: Prior, steps: [Step]) -> List<F64> {
     for at, step in steps {
       move = allowed_move(step.source, step.equation.shortfall(means), moved[at])
       vector.add_scaled(edit means, move, step.gains)
+      vector.add_scaled(edit moved[..at], move, step.drags)
       moved[at] += move
     }
   }
@@ -50,7 +51,8 @@ fn solve_means(prior: Prior, steps: [Step]) -> List<F64> {
   means
 }
 
-// A doubt stops at its limit, and its equation is then judged by what it still lacks.
+// A doubt stops at its limit, or is pulled back there if a later step dragged it further. Its
+// equation is then judged by what it still lacks.
 fn allowed_move(source: Source, wanted: F64, so_far: F64) -> F64 {
   match source {
     :freedom => wanted

@@ -125,3 +125,14 @@ test "a small variable stays free when large ones that follow it are lost in rou
   model.observe_total(names(5), 0.0)
   expect model.spread("e").is_near(1.0, 1e-6)
 }
+
+// The covariance implies a + c = 0, and beside those two, b is lost in that relation's slack. The
+// first two totals then left b some freedom that dragged c along, however far the third moved it.
+test "freedom that's left by a relation's slack can't stretch that relation" {
+  var model = from_loadings([0.0; 3], [[2e8, 0.0], [0.0, 2.0], [-2e8, 0.0]])
+  model.observe_weighted_total([("a", 2.0), ("b", 1.0)], 0.0)
+  model.observe_weighted_total([("a", 2.0), ("b", 1.0), ("c", -2.0)], 0.0)
+  terms: List<(Text, F64)> = [("a", 1.0), ("b", 1.0), ("c", -2.0)]
+  expect model.observe_weighted_total(terms, each(400.0, -4e3, 1e12)) fails :contradiction(_)
+  model.observe_weighted_total(terms, 0.0)
+}
