@@ -34,7 +34,7 @@ pub fn observe_then_draw(
 }
 
 // An accepted total stays in the evidence, whatever is stated later. Model's own claims say that
-// the means meet every total that's there.
+// the variables meet every total that's there.
 pub fn state_then_continue(
   edit model: Model,
   terms: [(Text, F64)],

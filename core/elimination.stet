@@ -12,7 +12,7 @@ import ./prior { Prior }
 import ./vector
 
 // A generous bound on the rounding error in a row, as a share of the spreads that went into it.
-const rounding_share = 1e-13
+pub const rounding_share = 1e-13
 
 // How a variable, or a weighted sum of variables, varies.
 pub data Row {

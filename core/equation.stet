@@ -1,6 +1,7 @@
 // Evidence as a linear equation, and what it means for one to hold.
 import math
 import ./prior { Prior }
+import ./variable { Variable, means_of }
 import ./vector
 
 // How far an equation may miss, as a share of the size of its terms.
@@ -65,4 +66,20 @@ pub fn Equation.is_in_range(self, prior: Prior, means: [F64]) -> Bool {
 
 pub fn Equation.holds(self, prior: Prior, means: [F64]) -> Bool {
   @shortfall(means).abs() <= tolerance * @size(prior, means)
+}
+
+// The weighted sum's spread is within the tolerance, so it's all but the same in every draw.
+pub fn Equation.is_steady(self, prior: Prior, variables: [Variable]) -> Bool {
+  var sum = List.filled(prior.factor.rank(), 0.0)
+  for i, weight in @weights {
+    if weight != 0.0 and variables[i].loadings is some(loadings) {
+      vector.add_scaled(edit sum, weight, loadings)
+    }
+  }
+
+  vector.length(sum) <= tolerance * @size(prior, means_of(variables))
+}
+
+pub spec fn Equation.is_met_by(self, prior: Prior, variables: [Variable]) -> Bool {
+  @holds(prior, means_of(variables)) and @is_steady(prior, variables)
 }

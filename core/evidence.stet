@@ -2,7 +2,7 @@
 import ./equation { Equation }
 import ./posterior { Unsolved }
 import ./prior { Prior }
-import ./variable { Variable, means_of }
+import ./variable { Variable }
 
 // One piece of evidence. A variable is given by its position.
 pub type Fact = observed(Int, F64) | total(Equation)
@@ -35,8 +35,8 @@ pub fn Evidence.apply(self, prior: Prior) -> List<Variable> fails Unsolved {
   claim if succeeds { @is_kept_by(result) and @has_totals_met_by(result, prior) }
 
   var variables = posterior.condition(prior, @equations())
-  spec solved = means_of(variables)
-  prove every total in @totals { total.substituting(@observed).holds(prior, solved) }
+  spec solved = variables
+  prove every total in @totals { total.substituting(@observed).is_met_by(prior, solved) }
   for at, observed in @observed {
     if observed is some(value) { variables[at] = Variable { mean: value, loadings: none } }
   }
@@ -74,14 +74,14 @@ pub spec fn Evidence.has_totals_of(self, earlier: Evidence) -> Bool {
   }
 }
 
-// Each total holds for the observed values and the other variables' means. An observed variable has
-// no weight once it's substituted, so it doesn't matter what `means` has for it.
+// Each total is met by the observed values and the other variables. An observed variable has no
+// weight once it's substituted, so it doesn't matter what `solved` has for it.
 pub spec fn Evidence.has_totals_met_by(self, variables: [Variable], prior: Prior) -> Bool {
-  any means: List<F64> {
-    means.size == variables.size
+  any solved: List<Variable> {
+    solved.size == variables.size
       and (every at, variable in variables {
-        @observed.get(at) is some(some(_)) or identical(means[at], variable.mean)
+        @observed.get(at) is some(some(_)) or identical(solved[at], variable)
       })
-      and every total in @totals { total.substituting(@observed).holds(prior, means) }
+      and every total in @totals { total.substituting(@observed).is_met_by(prior, solved) }
   }
 }

@@ -17,7 +17,7 @@ const doubt_limit = 5.0
 pub fn condition(prior: Prior, equations: [Equation]) -> List<Variable> fails Unsolved {
   claim if succeeds { result.size == prior.means.size }
   claim if succeeds {
-    every equation in equations { equation.holds(prior, means_of(result)) }
+    every equation in equations { equation.is_met_by(prior, result) }
   }
 
   found = eliminate(prior, equations, prior.factor.rank())
@@ -32,9 +32,24 @@ pub fn condition(prior: Prior, equations: [Equation]) -> List<Variable> fails Un
 
   if equations.any(equation => not equation.holds(prior, means)) { fail :inconsistent }
 
-  variables = settle(prior, equations, found, means)
-  if variables.any(variable => not variable.spread().is_finite()) { fail :beyond_precision }
-  variables
+  settled = settle(prior, equations, found, means)
+  prove identical(means_of(settled), means)
+  if not has_finite_spreads(settled) { fail :beyond_precision }
+  if keeps_spreads(found, settled) and are_steady(equations, prior, settled) { return settled }
+
+  unsettled = leave_free(prior, found, means)
+  prove identical(means_of(unsettled), means)
+  if not has_finite_spreads(unsettled) { fail :beyond_precision }
+  if not are_steady(equations, prior, unsettled) { fail :beyond_precision }
+  unsettled
+}
+
+fn has_finite_spreads(variables: [Variable]) -> Bool {
+  variables.all(variable => variable.spread().is_finite())
+}
+
+fn are_steady(equations: [Equation], prior: Prior, variables: [Variable]) -> Bool {
+  equations.all(equation => equation.is_steady(prior, variables))
 }
 
 fn solve_means(prior: Prior, steps: [Step]) -> List<F64> {
@@ -87,3 +102,21 @@ fn settle(prior: Prior, equations: [Equation], found: Elimination, means: [F64])
 
 // Faint evidence magnifies a row's error, so the error alone could freeze a variable that's free.
 fn is_determined(row: Row, resolution: F64) -> Bool { row.spread() <= min(row.error(), resolution) }
+
+// Settling should only take out error, and not change a spread by much more than that.
+fn keeps_spreads(found: Elimination, settled: [Variable]) -> Bool {
+  for i, row in found.rows {
+    if (settled[i].spread() - row.spread()).abs() > doubt_limit * row.error() { return false }
+  }
+
+  true
+}
+
+// What looks like error in a large variable can be a small one's real freedom, and then holding it
+// still does harm. So this only calls a variable determined if it's too steady to affect a total.
+fn leave_free(prior: Prior, found: Elimination, means: [F64]) -> List<Variable> {
+  List.filled_by(means.size, i => {
+    is_free = found.rows[i].spread() > elimination.rounding_share * prior.spreads[i]
+    Variable { mean: means[i], loadings: if is_free { found.rows[i].loadings } else { none } }
+  })
+}

@@ -106,8 +106,7 @@ fn expect_within_limits(world: World, model: Model, exact: Exact, told: [Stateme
 }
 
 // The truth is always accepted, and a lie is refused once it's past the limit.
-fn compare_far_apart(seed: Int, size: Size, decades: Size) {
-  var rng = random.new(seed)
+fn compare_far_apart(edit rng: Rng, size: Size, decades: Size) {
   world = World.with_sums(edit rng, size, decades)
   var model = world.model(), exact = Exact.new(world.means, world.covariance)
   var told = List<Statement>()
@@ -128,17 +127,26 @@ fn compare_far_apart(seed: Int, size: Size, decades: Size) {
   }
 }
 
-type ManyDecades = Int where 3 <= it <= 6
+type ManyDecades = Int where 3 <= it <= 7
 
 test "a few variables whose spreads are far apart stay within the limits" (
   seed: u32,
   size: Few,
   decades: ManyDecades,
 ) {
-  compare_far_apart(seed, size, decades)
+  var rng = random.new(seed)
+  compare_far_apart(edit rng, size, decades)
 }
 
 test "three dozen variables whose spreads are far apart stay within the limits" {
   set_time_limit(120s)
-  compare_far_apart(each(0..2), 36, 6)
+  var rng = random.new(each(0..2))
+  compare_far_apart(edit rng, 36, each(6, 7))
+}
+
+// These seeds once gave a contradiction that was accepted, a wrong spread, and a broken total.
+test "problems that once went wrong stay within the limits" {
+  var rng = random.new(each(1459, 8519, 2589))
+  size = rng.between(2, 9)
+  compare_far_apart(edit rng, size, 7)
 }

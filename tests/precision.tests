@@ -136,3 +136,24 @@ test "freedom that's left by a relation's slack can't stretch that relation" {
   expect model.observe_weighted_total(terms, each(400.0, -4e3, 1e12)) fails :contradiction(_)
   model.observe_weighted_total(terms, 0.0)
 }
+
+// After the evidence, a and c have spreads of about 1, which is within their doubts. Calling them
+// determined left b free by itself, and draws then missed the first total by b's whole spread.
+test "variables aren't called determined if that would break a total in the draws" {
+  var rng = random.new(1)
+  var model = from_loadings([0.0; 5], [
+    [3e7, 0.0, -3e7],
+    [0.0, -3.0, 3.0],
+    [0.0, -3e8, 1e8],
+    [1e3, 3e3, 3e3],
+    [-1e5, 3e5, 0.0],
+  ])
+
+  model.observe_weighted_total([("a", -1.0), ("b", -2.0), ("c", 1.0)], 0.0)
+  model.observe("e", 0.0)
+  expect model.determined() == ["e"]
+  expect model.spread("c").is_near(2.1176836, 1e-6)
+  for draw in model.draw(edit rng, 100).labeled() {
+    expect (draw["c"] - draw["a"] - 2.0 * draw["b"]).is_near(0.0, 1e-6)
+  }
+}
