@@ -63,6 +63,14 @@ fn solve_means(prior: Prior, steps: [Step]) -> List<F64> {
     }
   }
 
+  // Pulling a doubt back is a large move, even in the last pass. Its rounding error mustn't make a
+  // contradiction look like a lack of precision.
+  for step in steps {
+    if step.source is :freedom {
+      vector.add_scaled(edit means, step.equation.shortfall(means), step.gains)
+    }
+  }
+
   means
 }
 

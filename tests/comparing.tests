@@ -150,3 +150,8 @@ test "problems that once went wrong stay within the limits" {
   size = rng.between(2, 9)
   compare_far_apart(edit rng, size, 7)
 }
+
+test "a contradiction that drags a doubt a long way isn't blamed on precision" {
+  var rng = random.new(1320993758)
+  compare_far_apart(edit rng, 6, 7)
+}
