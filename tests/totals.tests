@@ -75,6 +75,38 @@ test "the rounding in a large total doesn't contradict a small variable" {
   expect_estimate(model, "c", 0.9, 0.0)
 }
 
+// In each case, one of the things that README.md lists gives a + b a size of a million.
+test "a total that's stated again may be off by 1e-12 of its size, and no more" {
+  (mean, spread, total) = each((0.0, 1.0, 1e6), (5e5, 1.0, 0.0), (0.0, 5e5, 0.0))
+  var model = from_loadings([mean, mean], [[spread, 0.0], [0.0, spread]])
+  model.observe_total(["a", "b"], total)
+  sign = each(-1.0, 1.0)
+  expect model.observe_total(["a", "b"], total + sign * 1.1e-6) fails :contradiction(_)
+  model.observe_total(["a", "b"], total + sign * 0.9e-6)
+}
+
+test "an observed variable adds its value to a total's size, and not its starting spread" {
+  var model = independent([1e9, 1e9])
+  model.observe("a", 3e6)
+  model.observe("b", -2e6)
+  expect model.observe_total(["a", "b"], 1e6 + 5.5e-6) fails :contradiction(_)
+  model.observe_total(["a", "b"], 1e6 + 4.5e-6)
+}
+
+test "figures that were rounded by hand contradict their total" {
+  var model = independent([10.0; 3])
+  for name in names(3) { model.observe(name, 33.33) }
+  expect model.observe_total(names(3), 100.0) fails :contradiction(_)
+}
+
+test "a total that's merely unlikely is accepted, however far away it is" {
+  total = each(1e3, -1e15, 1e200)
+  var model = from_loadings([1.0, 2.0, 3.0], [[3.0, 0.0], [0.0, 4.0], [3.0, 4.0]])
+  model.observe_total(["a", "b"], total)
+  expect model.mean("c").is_near(total, 1e-12 * total.abs())
+  expect model.spread("a").is_near(2.4, 1e-12)
+}
+
 test "a total of nothing is 0" {
   var model = independent([1.0])
   model.observe_total([], 0.0)

@@ -1,0 +1,10 @@
+fn message(refusal: Refusal) -> Text { "{refusal}" }
+
+test message {
+  :unknown_name("z")       => "no variable is named z"
+  :repeated_name("a")      => "a is named twice"
+  :wrong_size              => "each name needs one mean, and one row and one column of the covariance"
+  :not_finite              => "a number is infinite or NaN"
+  :not_symmetric("a", "b") => "a and b have two different covariances"
+  :beyond_precision        => "the numbers are too extreme to work with in 64-bit floats"
+}
