@@ -64,8 +64,13 @@ pub fn Equation.is_in_range(self, prior: Prior, means: [F64]) -> Bool {
   @size(prior, means).is_finite()
 }
 
+// Returns how far the equation may miss.
+pub fn Equation.allowance(self, prior: Prior, means: [F64]) -> F64 {
+  tolerance * @size(prior, means)
+}
+
 pub fn Equation.holds(self, prior: Prior, means: [F64]) -> Bool {
-  @shortfall(means).abs() <= tolerance * @size(prior, means)
+  @shortfall(means).abs() <= @allowance(prior, means)
 }
 
 // The weighted sum's spread is within the tolerance, so it's all but the same in every draw.
@@ -77,7 +82,7 @@ pub fn Equation.is_steady(self, prior: Prior, variables: [Variable]) -> Bool {
     }
   }
 
-  vector.length(sum) <= tolerance * @size(prior, means_of(variables))
+  vector.length(sum) <= @allowance(prior, means_of(variables))
 }
 
 pub spec fn Equation.is_met_by(self, prior: Prior, variables: [Variable]) -> Bool {

@@ -52,7 +52,7 @@ fn are_steady(equations: [Equation], prior: Prior, variables: [Variable]) -> Boo
   equations.all(equation => equation.is_steady(prior, variables))
 }
 
-fn solve_means(prior: Prior, steps: [Step]) -> List<F64> {
+fn solve_means(prior: Prior, steps: [Step]) -> List<F64> fails Unsolved {
   var means = copy prior.means, moved = List.filled(steps.size, 0.0)
   for _ in 0..pass_count {
     for at, step in steps {
@@ -63,12 +63,11 @@ fn solve_means(prior: Prior, steps: [Step]) -> List<F64> {
     }
   }
 
-  // Pulling a doubt back is a large move, even in the last pass. Its rounding error mustn't make a
-  // contradiction look like a lack of precision.
-  for step in steps {
-    if step.source is :freedom {
-      vector.add_scaled(edit means, step.equation.shortfall(means), step.gains)
-    }
+  // No pass is left to pull back a doubt that the last one dragged past its limit.
+  for at, step in steps {
+    :doubt(spread) = step.source else continue
+    excess = moved[at].abs() - doubt_limit * spread
+    if excess > step.equation.allowance(prior, means) { fail :inconsistent }
   }
 
   means

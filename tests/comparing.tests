@@ -155,3 +155,9 @@ test "a contradiction that drags a doubt a long way isn't blamed on precision" {
   var rng = random.new(1320993758)
   compare_far_apart(edit rng, 6, 7)
 }
+
+test "a contradiction can't get through by dragging a doubt in the last pass" {
+  (seed, size) = each((1069402, 8), (2033695, 9))
+  var rng = random.new(seed)
+  compare_far_apart(edit rng, size, 7)
+}
