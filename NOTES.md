@@ -5,6 +5,9 @@
   not figures that a person has rounded. So 33.33, 33.33 and 33.33 contradict a total of 100.
 - A singular covariance that was printed to a few digits is often slightly impossible. It's refused
   like any other, and isn't repaired. Should a caller be able to ask for a repair?
+- A covariance in floats can't tell an exact relation from one that's off by 1e-8 of a spread, and
+  evidence can magnify that. So rules 4, 6 and 7 hold only to the limit in README.md's Tolerances,
+  which can be large beside a small variable's spread. Should a caller be told that limit?
 
 ## Rules that must always hold
 1. A variable that I observed comes back exactly as I gave it, in its average and in every draw.
@@ -25,5 +28,8 @@
 - A total can't name a variable twice, and a total of no variables is 0.
 - A variable whose variance is 0 is a constant, and any covariance with it but 0 is impossible.
 - The two halves of a covariance may differ by 1e-12 in a correlation, and are then averaged.
-- An impossible covariance's combination has 1 or -1 as its largest weight, and no zero weights.
+- An impossible covariance's combination has 1 or -1 as its largest weight, and no zero weights. If
+  its variance is too small for a float, the refusal is `:beyond_precision`.
+- If calling some variables determined would break a total in the draws or distort other spreads,
+  only those within 1e-13 of their starting spread are listed. So later evidence can shorten the list.
 - A seed gives the same draws whether they're made in one call or in several.
