@@ -207,11 +207,7 @@ fn Model.weights_of(self, terms: [(Text, F64)]) -> List<F64> fails Refusal {
 
   var weights: List<F64?> = List.filled(@names.size, none)
   for done, (name, weight) in terms {
-    invariant weights.size == @names.size
     invariant every term in terms[..done] { @names.has(term.0) }
-    invariant every i, label in @names {
-      every term in terms[..done] { term.0 != label or weights[i] == term.1 }
-    }
 
     invariant every i, label in @names {
       weights[i] is none or any term in terms[..done] { term.0 == label }

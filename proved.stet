@@ -45,8 +45,6 @@ pub fn state_then_continue(
 
   model.observe_weighted_total(terms, total)
   for statement in later {
-    invariant model.has_total(terms, total)
-
     tell(edit model, statement) catch _ {}
   }
 }

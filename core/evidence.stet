@@ -36,6 +36,8 @@ pub fn Evidence.apply(self, prior: Prior) -> List<Variable> fails Unsolved {
 
   var variables = posterior.condition(prior, @equations())
   spec solved = variables
+
+  // The totals are met here, and the loop below only touches variables that have no weight in them.
   prove every total in @totals { total.substituting(@observed).is_met_by(prior, solved) }
   for at, observed in @observed {
     if observed is some(value) { variables[at] = Variable { mean: value, loadings: none } }
