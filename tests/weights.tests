@@ -1,5 +1,8 @@
 // Weighted totals in which some terms are too small to affect the sum.
-import ./helpers { expect_estimate, independent }
+import math
+import normals { Model }
+import random { Rng }
+import ./helpers { expect_estimate, from_loadings, independent, names }
 
 // An optimizer left 1e-20 where it meant 0. In floats, 0.1 + 0.2 isn't quite 0.3.
 test "a total's rounding says nothing about a variable that has next to no weight in it" {
@@ -8,4 +11,57 @@ test "a total's rounding says nothing about a variable that has next to no weigh
   model.observe("a", 0.1)
   model.observe("b", 0.2)
   expect_estimate(model, "c", 0.0, 1.0)
+}
+
+// Well-conditioned variables with spreads of about 1.
+fn correlated(edit rng: Rng, size: Size, mean: F64) -> Model {
+  from_loadings(
+    List.filled(size, mean),
+    List.filled_by(size, i => {
+      List.filled_by(size, j => if i == j { 1.0 } else if j < i { 0.2 * rng.float() } else { 0.0 })
+    }),
+  )
+}
+
+fn state(edit model: Model, weights: [F64], total: F64) {
+  terms = List.filled_by(weights.size, i => (copy model.names[i], weights[i]))
+  model.observe_weighted_total(terms, total)
+}
+
+type MeanDecades = Int where 1 <= it <= 9
+type Faintness = Int where 18 <= it <= 300
+
+// Two models hear the same true story. In one, each total also has some terms that are below its
+// rounding. The means are up to 1e9 spreads, which makes that rounding large.
+test "terms that are too small to affect a total make no difference to any estimate" (
+  seed: u32,
+  decades: MeanDecades,
+  faintness: Faintness,
+) {
+  var rng = random.new(seed)
+  size = rng.between(2, 8)
+  held = rng.between(1, size - 1)
+  start = correlated(edit rng, size, F64.from_decimal(1, decades))
+  truth = start.draw(edit rng, 1).rows[0]
+  faint = F64.from_decimal(1, -faintness)
+  var clean = copy start, model = copy start
+  for _ in 0..3 * size {
+    at = rng.below(held)
+    if rng.chance(0.4) {
+      clean.observe(start.names[at], truth[at])
+      model.observe(start.names[at], truth[at])
+    } else {
+      weights =
+        List.filled_by(size, i => if i == at or (i < held and rng.chance(0.5)) { 0.3 } else { 0.0 })
+      with_faint =
+        List.filled_by(size, i => if i < held { weights[i] } else { faint * rng.float() })
+      state(edit clean, weights, math.dot(weights, truth))
+      state(edit model, with_faint, math.dot(with_faint, truth))
+    }
+
+    for name in names(size) {
+      expect model.mean(name).is_near(clean.mean(name), 1e-4)
+      expect model.spread(name).is_near(clean.spread(name), 1e-4)
+    }
+  }
 }
