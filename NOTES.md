@@ -25,6 +25,9 @@
 - Evidence that's merely unlikely is accepted, however many spreads away it is.
 - Evidence that agrees within the tolerance may move the means of unobserved variables by that much,
   even determined ones.
+- If a total already holds, and what's still free in it is too small to show in its rounding (2e-16
+  of its size), it says nothing about those variables. If it doesn't hold, they make up the
+  difference, however unlikely that is.
 - A total can't name a variable twice, and a total of no variables is 0.
 - A variable whose variance is 0 is a constant, and any covariance with it but 0 is impossible.
 - The two halves of a covariance may differ by 1e-12 in a correlation, and are then averaged.

@@ -7,7 +7,7 @@
 // well be constant, and conditioning on it would take away real freedom for the sake of rounding
 // error. Its equation is met by moving the doubtful variables instead.
 import math
-import ./equation { Equation }
+import ./equation { Equation, tolerance }
 import ./prior { Prior }
 import ./vector
 
@@ -37,7 +37,16 @@ pub data Step {
 // There's a row for each variable. An equation that follows from the others has no step.
 pub data Elimination { rows: List<Row>, steps: List<Step> }
 
-type Pending { equation: Equation, row: Row, size: F64 }
+// An equation that has no step yet. Its row and its shortfall are what the steps so far leave.
+type Pending { equation: Equation, row: Row, shortfall: F64, size: F64 }
+
+// What's still free in a total may be too small to show in its value, which is a rounded sum. If
+// the total holds anyway, meeting it exactly would move variables for the sake of that rounding.
+fn Pending.is_lost_in_rounding(self) -> Bool {
+  not @equation.is_exact
+    and @shortfall.abs() <= tolerance * @size
+    and @row.spread() + @row.doubt() <= F64.epsilon() * @size
+}
 
 // At most `freedom` equations are met with the variables' freedom.
 pub fn eliminate(prior: Prior, equations: [Equation], freedom: Size) -> Elimination {
@@ -45,6 +54,7 @@ pub fn eliminate(prior: Prior, equations: [Equation], freedom: Size) -> Eliminat
   var pending = equations.map(equation => Pending {
     equation,
     row: weighted_sum(prior, rows, equation.weights),
+    shortfall: equation.shortfall(prior.means),
     size: equation.size(prior, prior.means),
   })
 
@@ -52,11 +62,15 @@ pub fn eliminate(prior: Prior, equations: [Equation], freedom: Size) -> Eliminat
   while next_pivot(pending, freedom_left) is some((at, source)) {
     decreases pending.size
 
-    Pending { equation, row: pivot, .. } = pending.remove(at)
+    Pending { equation, row: pivot, shortfall, .. } = pending.remove(at)
     regression = vector.reciprocal(pivot.part(source))
     var gains = List<F64>()
     for edit row in rows { gains.push(row.take_out(pivot, source, regression)) }
-    for edit other in pending { _ = other.row.take_out(pivot, source, regression) }
+    for edit other in pending {
+      gain = other.row.take_out(pivot, source, regression)
+      other.shortfall -= gain * shortfall
+    }
+
     var drags = List.filled(offsets.size, 0.0)
     for i in 0..offsets.size {
       if edit offsets[i] is some(offset) { drags[i] = offset.take_out(pivot, source, regression) }
@@ -108,7 +122,7 @@ fn clearest(pending: [Pending], signal_and_error: fn(Row) -> (F64, F64)) -> Int?
   var best: Int? = none, best_clarity = 0.0
   for at, candidate in pending {
     (signal, error) = signal_and_error(candidate.row)
-    if signal <= error { continue }
+    if signal <= error or candidate.is_lost_in_rounding() { continue }
     clarity = signal / candidate.size
     if best is none or clarity > best_clarity { (best, best_clarity) = (at, clarity) }
   }

@@ -5,17 +5,18 @@ import ./variable { Variable, means_of }
 import ./vector
 
 // How far an equation may miss, as a share of the size of its terms.
-const tolerance = 1e-12
+pub const tolerance = 1e-12
 
 // Says that a weighted sum of all the variables has this value.
 pub data Equation {
   weights: List<F64>,
   value: F64,
-  known_size: F64 = 0.0,  // The size of the terms that have been moved into the value.
+  known_size: F64 = 0.0,   // The size of the terms that have been moved into the value.
+  is_exact: Bool = false,  // The value wasn't added up, so it has no rounding error.
 }
 
 pub fn Equation.fixing(variable_count: Size, variable: Int, value: F64) -> Equation {
-  Equation { weights: vector.along_axis(variable_count, variable, 1.0), value }
+  Equation { weights: vector.along_axis(variable_count, variable, 1.0), value, is_exact: true }
 }
 
 // Moves the observed variables' terms into the value. The equation then has to hold for exactly

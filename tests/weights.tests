@@ -65,3 +65,17 @@ test "terms that are too small to affect a total make no difference to any estim
     }
   }
 }
+
+test "a faint term still makes up a difference that isn't rounding" {
+  var model = independent([1.0; 2])
+  model.observe_weighted_total([("a", 1.0), ("b", 1e-20)], 1.0)
+  model.observe("a", 0.5)
+  expect model.mean("b").is_near(5e19, 1e7)
+  expect model.determined() == ["a", "b"]
+}
+
+test "an observation counts even if its variable's spread is below the rounding of its mean" {
+  var model = from_loadings([1e20, 0.0], [[1.0], [1.0]])
+  model.observe("a", 1e20)
+  expect model.determined() == ["a", "b"]
+}
