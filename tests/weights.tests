@@ -79,3 +79,11 @@ test "an observation counts even if its variable's spread is below the rounding 
   model.observe("a", 1e20)
   expect model.determined() == ["a", "b"]
 }
+
+// The 28th weight is 2.5e-317, and those after it are 0.
+test "a total can have bell-shaped weights that fade to nothing" {
+  var model = independent([1.0; 36])
+  weights = List.filled_by(36, i => (-F64(i * i)).exp())
+  state(edit model, weights, 1.0)
+  expect model.mean("a").is_near(1.0 / math.dot(weights, weights), 1e-12)
+}
