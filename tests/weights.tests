@@ -29,7 +29,7 @@ fn state(edit model: Model, weights: [F64], total: F64) {
 }
 
 type MeanDecades = Int where 1 <= it <= 9
-type Faintness = Int where 18 <= it <= 300
+type Faintness = Int where 18 <= it <= 307
 
 // Two models hear the same true story. In one, each total also has some terms that are below its
 // rounding. The means are up to 1e9 spreads, which makes that rounding large.
@@ -43,7 +43,7 @@ test "terms that are too small to affect a total make no difference to any estim
   held = rng.between(1, size - 1)
   start = correlated(edit rng, size, F64.from_decimal(1, decades))
   truth = start.draw(edit rng, 1).rows[0]
-  faint = F64.from_decimal(1, -faintness)
+  faint = F64.from_decimal(1, each(-faintness, -308, -316, -323))
   var clean = copy start, model = copy start
   for _ in 0..3 * size {
     at = rng.below(held)
