@@ -56,13 +56,18 @@ pub fn Equation.size(self, prior: Prior, means: [F64]) -> F64 {
 }
 
 // Returns false if a term overflows, or if its spread underflows and would pass for a constant's.
+// That does no harm if the other terms are so much larger that the allowance covers it.
 pub fn Equation.is_in_range(self, prior: Prior, means: [F64]) -> Bool {
+  allowance = @allowance(prior, means)
+  if not allowance.is_finite() { return false }
+  if allowance >= F64.smallest_normal() { return true }
+
   for i, weight in @weights {
     varies = weight != 0.0 and prior.spreads[i] != 0.0
     if varies and weight.abs() * prior.spreads[i] < F64.smallest_normal() { return false }
   }
 
-  @size(prior, means).is_finite()
+  true
 }
 
 // Returns how far the equation may miss.
