@@ -25,6 +25,9 @@
 - Evidence that's merely unlikely is accepted, however many spreads away it is.
 - Evidence that agrees within the tolerance may move the means of unobserved variables by that much,
   even determined ones.
+- Evidence that was accepted with a slight miss is never held against later evidence. What's still
+  free can take any value, and what's implied can take its mean. But the slack may be used up.
+- Stating a total again with the same weights and value does nothing.
 - If a total already holds, and what's still free in it is too small to show in its rounding (2e-16
   of its size), it says nothing about those variables. If it doesn't hold, they make up the
   difference, however unlikely that is.

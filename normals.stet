@@ -223,8 +223,9 @@ fn Model.weights_of(self, terms: [(Text, F64)]) -> List<F64> fails Refusal {
 }
 
 fn Model.learn(edit self, fact: Fact) fails Unsolved {
-  evidence = @evidence.and_also(fact)
-  @variables = evidence.apply(@prior)
+  if @evidence.has(fact) { return }
+  (evidence, variables) = @evidence.learn(fact, @prior, means_of(@variables))
+  @variables = variables
   @evidence = evidence
 }
 

@@ -11,12 +11,18 @@ pub const tolerance = 1e-12
 pub data Equation {
   weights: List<F64>,
   value: F64,
-  known_size: F64 = 0.0,   // The size of the terms that have been moved into the value.
+  known_size: F64 = 0.0,  // The size of the terms that have been moved into the value.
+  least_size: F64 = 0.0,  // A size that it once had, and needs because it was slightly missed then.
   is_exact: Bool = false,  // The value wasn't added up, so it has no rounding error.
 }
 
 pub fn Equation.fixing(variable_count: Size, variable: Int, value: F64) -> Equation {
   Equation { weights: vector.along_axis(variable_count, variable, 1.0), value, is_exact: true }
+}
+
+// Returns the same sum, with the value that it has in these means.
+pub fn Equation.as_met_by(self, means: [F64]) -> Equation {
+  Equation { ..self, value: math.exact_dot(@weights, means) }
 }
 
 // Moves the observed variables' terms into the value. The equation then has to hold for exactly
@@ -34,7 +40,7 @@ pub fn Equation.substituting(self, observed: [F64?]) -> Equation {
     weights[at] = 0.0
   }
 
-  Equation { weights, value: @shortfall(known), known_size }
+  Equation { weights, value: @shortfall(known), known_size, least_size: @least_size }
 }
 
 // Returns what the weighted sum of these means lacks. It's rounded only once.
@@ -52,7 +58,7 @@ pub fn Equation.size(self, prior: Prior, means: [F64]) -> F64 {
     size += weight.abs() * max(max(means[i].abs(), prior.means[i].abs()), prior.spreads[i])
   }
 
-  size
+  max(size, @least_size)
 }
 
 // Returns false if a term overflows, or if its spread underflows and would pass for a constant's.

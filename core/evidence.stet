@@ -1,8 +1,8 @@
 // Everything that a model has been told.
 import ./equation { Equation }
-import ./posterior { Unsolved }
+import ./posterior { Slack, Unsolved }
 import ./prior { Prior }
-import ./variable { Variable }
+import ./variable { Variable, means_of }
 
 // One piece of evidence. A variable is given by its position.
 pub type Fact = observed(Int, F64) | total(Equation)
@@ -14,7 +14,15 @@ pub fn Evidence.new(variable_count: Size) -> Evidence {
   Evidence { observed: List.filled(variable_count, none) }
 }
 
-pub fn Evidence.and_also(self, fact: Fact) -> Evidence fails Unsolved {
+pub fn Evidence.has(self, fact: Fact) -> Bool {
+  match fact {
+    :observed(variable, value) => @observed[variable] == value
+    :total(equation) =>
+      @totals.any(total => total.weights == equation.weights and total.value == equation.value)
+  }
+}
+
+fn Evidence.and_also(self, fact: Fact) -> Evidence fails Unsolved {
   var extended = copy self
   match fact {
     :observed(variable, value) => match @observed[variable] {
@@ -22,19 +30,56 @@ pub fn Evidence.and_also(self, fact: Fact) -> Evidence fails Unsolved {
       some(earlier) => if earlier != value { fail :inconsistent }
       none => extended.observed[variable] = value
     }
-    :total(equation) => extended.totals.push_unique(equation)
+    :total(equation) => extended.totals.push(equation)
   }
 
   extended
 }
 
+// Takes in a fact, and returns the variables given all the evidence. `means` are those so far.
+pub fn Evidence.learn(self, fact: Fact, prior: Prior, means: [F64]) -> (Evidence, List<Variable>)
+    fails Unsolved {
+  extended = @and_also(fact)
+  variables = extended.apply(prior, :allowed) catch :inconsistent {
+    return @carry_on(fact, prior, means) catch _ { fail :inconsistent }
+  }
+
+  (extended, variables)
+}
+
+// Evidence that only just agreed may not pass when it's solved afresh, since a new fact can shrink
+// a total's size, or change where a miss ends up. That isn't the new fact's fault. So this starts
+// from the means so far, and leaves each miss as it is. The new fact gets no slack from the
+// covariance, or else misses could pile up.
+fn Evidence.carry_on(self, fact: Fact, prior: Prior, means: [F64]) -> (Evidence, List<Variable>)
+    fails Unsolved {
+  as_met = Evidence { observed: @observed, totals: @totals.map(total => total.as_met_by(means)) }
+  variables = as_met.and_also(fact).apply(Prior { ..prior, means }, :used_up)
+
+  var extended = @and_also(fact)
+  for at, total in @totals {
+    if not total.substituting(extended.observed).holds(prior, means_of(variables)) {
+      extended.totals[at].least_size = total.substituting(@observed).size(prior, means)
+    }
+  }
+
+  for total in extended.totals {
+    left = total.substituting(extended.observed)
+    if not (left.holds(prior, means_of(variables)) and left.is_steady(prior, variables)) {
+      fail :inconsistent
+    }
+  }
+
+  (extended, variables)
+}
+
 // Returns the variables given this evidence.
-pub fn Evidence.apply(self, prior: Prior) -> List<Variable> fails Unsolved {
+fn Evidence.apply(self, prior: Prior, slack: Slack) -> List<Variable> fails Unsolved {
   require @observed.size == prior.means.size
 
   claim if succeeds { @is_kept_by(result) and @has_totals_met_by(result, prior) }
 
-  var variables = posterior.condition(prior, @equations())
+  var variables = posterior.condition(prior, @equations(), slack)
   spec solved = variables
 
   // The totals are met here, and the loop below only touches variables that have no weight in them.
@@ -72,7 +117,9 @@ pub spec fn Evidence.has_observations_of(self, earlier: Evidence) -> Bool {
 
 pub spec fn Evidence.has_totals_of(self, earlier: Evidence) -> Bool {
   every total in earlier.totals {
-    any kept in @totals { identical(kept, total) }
+    any kept in @totals {
+      identical(kept.weights, total.weights) and identical(kept.value, total.value)
+    }
   }
 }
 

@@ -14,14 +14,18 @@ const pass_count = 3
 // How many standard deviations a doubt may move to meet an equation.
 const doubt_limit = 5.0
 
-pub fn condition(prior: Prior, equations: [Equation]) -> List<Variable> fails Unsolved {
+// Whether a relation that only the covariance implies may be missed, to meet the equations.
+pub type Slack = allowed | used_up
+
+pub fn condition(prior: Prior, equations: [Equation], slack: Slack) -> List<Variable>
+    fails Unsolved {
   claim if succeeds { result.size == prior.means.size }
   claim if succeeds {
     every equation in equations { equation.is_met_by(prior, result) }
   }
 
   found = eliminate(prior, equations, prior.factor.rank())
-  means = solve_means(prior, found.steps)
+  means = solve_means(prior, found.steps, if slack is :allowed { doubt_limit } else { 0.0 })
   if means.any(mean => not mean.is_finite()) { fail :beyond_precision }
   if equations.any(equation => not equation.is_in_range(prior, means)) { fail :beyond_precision }
 
@@ -52,11 +56,11 @@ fn are_steady(equations: [Equation], prior: Prior, variables: [Variable]) -> Boo
   equations.all(equation => equation.is_steady(prior, variables))
 }
 
-fn solve_means(prior: Prior, steps: [Step]) -> List<F64> fails Unsolved {
+fn solve_means(prior: Prior, steps: [Step], limit: F64) -> List<F64> fails Unsolved {
   var means = copy prior.means, moved = List.filled(steps.size, 0.0)
   for _ in 0..pass_count {
     for at, step in steps {
-      move = allowed_move(step.source, step.equation.shortfall(means), moved[at])
+      move = allowed_move(step.source, step.equation.shortfall(means), moved[at], limit)
       vector.add_scaled(edit means, move, step.gains)
       vector.add_scaled(edit moved[..at], move, step.drags)
       moved[at] += move
@@ -66,7 +70,7 @@ fn solve_means(prior: Prior, steps: [Step]) -> List<F64> fails Unsolved {
   // No pass is left to pull back a doubt that the last one dragged past its limit.
   for at, step in steps {
     :doubt(spread) = step.source else continue
-    excess = moved[at].abs() - doubt_limit * spread
+    excess = moved[at].abs() - limit * spread
     if excess > step.equation.allowance(prior, means) { fail :inconsistent }
   }
 
@@ -75,10 +79,10 @@ fn solve_means(prior: Prior, steps: [Step]) -> List<F64> fails Unsolved {
 
 // A doubt stops at its limit, or is pulled back there if a later step dragged it further. Its
 // equation is then judged by what it still lacks.
-fn allowed_move(source: Source, wanted: F64, so_far: F64) -> F64 {
+fn allowed_move(source: Source, wanted: F64, so_far: F64, limit: F64) -> F64 {
   match source {
     :freedom => wanted
-    :doubt(spread) => (so_far + wanted).clamp(-doubt_limit * spread, doubt_limit * spread) - so_far
+    :doubt(spread) => (so_far + wanted).clamp(-limit * spread, limit * spread) - so_far
   }
 }
 

@@ -3,7 +3,7 @@ import math
 import normals { Model }
 import random
 import ./exact { Exact }
-import ./helpers { independent }
+import ./helpers { from_loadings, independent, names }
 import ./world { Statement, World }
 
 // The two totals agree to 1e-12 of their size, until observing a makes that size 100.
@@ -15,15 +15,42 @@ test "a free variable can be observed after two totals that only just agreed" {
   expect model.mean("b").is_near(3.00025, 0.00026)
 }
 
-// Tells a lie that's within a factor of two of the largest that the model accepts.
-fn stretch(world: World, edit model: Model, statement: Statement, first_miss: F64) {
-  for halvings in 0..60 {
-    world.tell(edit model, statement, first_miss.ldexp(-halvings)) catch :contradiction(_) {
-      continue
-    }
+test "a total keeps the size that its near miss needs, and no other total does" {
+  var model = independent([1e9, 1.0, 1.0])
+  model.observe_total(["a", "b"], 100.0)
+  model.observe_total(["a", "b"], 100.0005)
+  model.observe_total(["a", "c"], 100.0)
+  model.observe("a", 97.0)
+  expect model.observe("b", 3.002) fails :contradiction(_)
+  expect model.observe("c", 3.000001) fails :contradiction(_)
+}
 
-    return
+// All the variables are copies of one, and two copies may differ by 2.1e-7.
+test "misses of a relation can't pile up, by each one starting from the last" {
+  side = each(-1.0, 1.0)
+  var model = from_loadings([0.0; 20], List.filled(20, List.filled(1, 1.0)))
+  model.observe("b", 0.0)
+  for name in names(20)[2..].reversed() {
+    for miss in [2e-7, 1e-7, 0.0] {
+      model.observe(name, model.mean(name) + side * miss) catch :contradiction(_) { continue }
+      break
+    }
   }
+
+  expect model.determined().size == 20
+  expect model.estimates().all(estimate => estimate.mean.abs() <= 2.2e-7)
+}
+
+// Tells a lie that's within a factor of two of the largest that the model accepts. Returns its
+// miss.
+fn stretch(world: World, edit model: Model, statement: Statement, first_miss: F64) -> F64? {
+  for halvings in 0..60 {
+    miss = first_miss.ldexp(-halvings)
+    world.tell(edit model, statement, miss) catch :contradiction(_) { continue }
+    return miss
+  }
+
+  none
 }
 
 fn expect_accepts_own_means(model: Model) {
@@ -40,7 +67,7 @@ fn expect_accepts_own_means(model: Model) {
 type Few = Int where 2 <= it <= 9
 type Decades = Int where 0 <= it <= 2
 
-test "however far the slack was stretched, what's free or already implied is accepted" (
+test "however far the slack was stretched, what's free, implied or said before is accepted" (
   seed: u32,
   size: Few,
   decades: Decades,
@@ -48,16 +75,14 @@ test "however far the slack was stretched, what's free or already implied is acc
   var rng = random.new(seed)
   world = World.with_sums(edit rng, size, decades)
   var model = world.model(), exact = Exact.new(world.means, world.covariance)
-  var told = List<Statement>()
+  var told = List<Statement>(), lies = List<(Statement, F64)>()
   for _ in 0..2 * size {
     statement = world.true_statement(edit rng, told)
     if exact.knows_total(statement.weights) {
-      stretch(
-        world,
-        edit model,
-        statement,
-        1e-5 * rng.normal() * world.size_of(statement, model, told),
-      )
+      first_miss = 1e-5 * rng.normal() * world.size_of(statement, model, told)
+      if stretch(world, edit model, statement, first_miss) is some(miss) {
+        lies.push((statement, miss))
+      }
     } else {
       world.tell(edit model, statement)
       exact.observe(statement.weights, statement.total)
@@ -66,4 +91,8 @@ test "however far the slack was stretched, what's free or already implied is acc
 
     expect_accepts_own_means(model)
   }
+
+  before = model.estimates()
+  for (statement, miss) in lies { world.tell(edit model, statement, miss) }
+  expect model.estimates() == before
 }
