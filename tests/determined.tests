@@ -1,5 +1,6 @@
 // Which variables are listed as determined, where some have very little freedom left.
-import ./helpers { from_loadings }
+import random
+import ./helpers { from_loadings, names }
 
 // c is a + b, so the total leaves it a ten-thousandth of b.
 test "a sum that keeps a little freedom isn't determined" {
@@ -7,4 +8,40 @@ test "a sum that keeps a little freedom isn't determined" {
   model.observe_weighted_total([("a", 1.0), ("b", 0.9999)], 0.0)
   expect model.determined().is_empty()
   expect model.spread("c").is_near(1e-4, 1e-9)
+}
+
+type PartCount = Int where 1 <= it <= 6
+type Decades = Int where 5 <= it <= 9
+
+// A total ties a sum to a sliver of an outside variable. The variables come in any order and any
+// units, so any of them can be the one that the factoring finds to be a combination of the others.
+test "a sum is free if it keeps a billionth of its spread, and determined if it keeps none" (
+  seed: u32,
+  part_count: PartCount,
+  decades: Decades,
+) {
+  var rng = random.new(seed)
+  size = part_count + 2
+  var order = List.filled_by(size, i => i)
+  rng.shuffle(edit order)
+  (sum, outside, parts) = (order[0], order[1], order[2..])
+  units = List.filled_by(size, _ => (20.0 * rng.normal()).exp())
+  var loadings = List.filled(size, List.filled(size, 0.0))
+  loadings[outside][outside] = units[outside]
+  for part in parts {
+    loadings[part][part] = units[part]
+    loadings[sum][part] = units[sum]
+  }
+
+  labels = names(size)
+  var model = from_loadings(List.filled(size, 0.0), loadings)
+  sliver = F64.from_decimal(1, -decades) * F64(part_count).sqrt()
+  var terms = parts.map(part => (copy labels[part], 1.0 / units[part]))
+  terms.push((labels[outside], sliver / units[outside]))
+  model.observe_weighted_total(terms, 0.0)
+  expect model.determined().is_empty()
+  expect (model.spread(labels[sum]) / units[sum]).is_near(sliver, 1e-4 * sliver)
+
+  model.observe(labels[outside], 0.0)
+  expect model.determined().has(labels[sum])
 }
