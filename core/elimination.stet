@@ -14,6 +14,10 @@ import ./vector
 // A generous bound on the rounding error in a row, as a share of the spreads that went into it.
 pub const rounding_share = 1e-13
 
+// A doubt is about the square root of the covariance's error. That error reaches the loadings
+// divided by a pivot's spread, which is at least 1e-6, so one rounding gives this share of a doubt.
+const doubt_share_in_loadings = 1e-2
+
 // How a variable, or a weighted sum of variables, varies.
 pub data Row {
   loadings: List<F64>,
@@ -136,6 +140,10 @@ fn Row.doubt(self) -> F64 { vector.length(@doubts) }
 
 // Returns the largest spread that can't be told from none.
 pub fn Row.error(self) -> F64 { @doubt() + @rounding }
+
+// Returns the largest spread that the loadings could have if they should all be zero. A doubt can
+// hide more freedom, but it can't explain away what the loadings show.
+pub fn Row.loading_error(self) -> F64 { doubt_share_in_loadings * @doubt() + @rounding }
 
 fn Row.part(self, source: Source) -> [F64] {
   match source {

@@ -112,7 +112,9 @@ fn settle(prior: Prior, equations: [Equation], found: Elimination, means: [F64])
 }
 
 // Faint evidence magnifies a row's error, so the error alone could freeze a variable that's free.
-fn is_determined(row: Row, resolution: F64) -> Bool { row.spread() <= min(row.error(), resolution) }
+fn is_determined(row: Row, resolution: F64) -> Bool {
+  row.spread() <= min(row.loading_error(), resolution)
+}
 
 // Settling should only take out error, and not change a spread by much more than that.
 fn keeps_spreads(found: Elimination, settled: [Variable]) -> Bool {
