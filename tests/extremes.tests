@@ -81,3 +81,11 @@ test "a total is refused if holding a determined variable still would overflow" 
   terms: List<(Text, F64)> = [("a", 1.0), ("b", 1e-15), ("c", 1e307)]
   expect model.observe_weighted_total(terms, 0.0) fails :beyond_precision
 }
+
+// The total's spread is 1e330 times b's, which is more than a float can hold.
+test "a huge total still moves a tiny variable that's correlated with it" {
+  var model = Model.new(names(2), [0.0; 2], [[1.0, 0.6e-130], [0.6e-130, 1e-260]])
+  model.observe_weighted_total([("a", 1e200)], 1e200)
+  expect model.mean("b").is_near(0.6e-130, 1e-142)
+  expect model.spread("b").is_near(0.8e-130, 1e-142)
+}
