@@ -2,6 +2,7 @@
 import normals { Model }
 import random
 import ./helpers { names }
+import ./world { Statement, World }
 
 // Generated floats are seldom near the ends of their range, so half of these are powers of ten.
 type Number = float(F64) | power_of_ten(Exponent)
@@ -88,4 +89,36 @@ test "a huge total still moves a tiny variable that's correlated with it" {
   model.observe_weighted_total([("a", 1e200)], 1e200)
   expect model.mean("b").is_near(0.6e-130, 1e-142)
   expect model.spread("b").is_near(0.8e-130, 1e-142)
+}
+
+// Each variable, and each total, is in a unit that's some power of two, from anywhere in a float's
+// range. Such scaling is exact, so it mustn't change the answers.
+test "evidence in any units gives the same answers, or is beyond precision" (seed: u32) {
+  var rng = random.new(seed)
+  size = rng.between(2, 6)
+  plain = World { ..World.new(edit rng, size, 0), units: List.filled(size, 1.0) }
+  powers = List.filled_by(size, _ => rng.between(-480, 480))
+  scaled = World { ..plain, units: powers.map(power => F64(1).ldexp(power)) }
+  var expected = plain.model(), model = scaled.model(), told = List<Statement>()
+  for _ in 0..size + 2 {
+    statement = plain.true_statement(edit rng, told)
+    used = List.filled_by(size, i => i).filter(i => statement.weights[i] != 0).map(i => powers[i])
+
+    // This keeps each weight, and the total, in range.
+    power = rng.between(max(used.max() else 0, 0) - 1000, min(used.min() else 0, 0) + 1000)
+    terms = List.filled_by(
+      size,
+      i => (copy model.names[i], F64(statement.weights[i]).ldexp(power - powers[i])),
+    )
+    model.observe_weighted_total(terms, F64(statement.total).ldexp(power)) catch :beyond_precision {
+      continue
+    }
+
+    plain.tell(edit expected, statement)
+    told.push(statement)
+    for i, name in model.names {
+      expect model.mean(name).ldexp(-powers[i]).is_near(expected.mean(name), 1e-8)
+      expect model.spread(name).ldexp(-powers[i]).is_near(expected.spread(name), 1e-8)
+    }
+  }
 }
