@@ -30,10 +30,11 @@ pub type Source = freedom | doubt(F64)
 
 // One equation's effect. Each variable's mean moves by its gain times the equation's shortfall. An
 // earlier equation that was met with a doubt stays met by moving that doubt, by its drag times the
-// shortfall.
+// shortfall. Both take the shortfall as a multiple of `unit`.
 pub data Step {
   equation: Equation,
   source: Source,
+  unit: F64,
   gains: List<F64>,
   drags: List<F64>,  // An item for each earlier step.
 }
@@ -66,13 +67,15 @@ pub fn eliminate(prior: Prior, equations: [Equation], freedom: Size) -> Eliminat
   while next_pivot(pending, freedom_left) is some((at, source)) {
     decreases pending.size
 
-    Pending { equation, row: pivot, shortfall, .. } = pending.remove(at)
+    Pending { equation, row: whole, shortfall, .. } = pending.remove(at)
+    unit = unit_for(vector.length(whole.part(source)))
+    pivot = whole.divided_by(unit)
     regression = vector.reciprocal(pivot.part(source))
     var gains = List<F64>()
     for edit row in rows { gains.push(row.take_out(pivot, source, regression)) }
     for edit other in pending {
       gain = other.row.take_out(pivot, source, regression)
-      other.shortfall -= gain * shortfall
+      other.shortfall -= gain * (shortfall / unit)
     }
 
     var drags = List.filled(offsets.size, 0.0)
@@ -80,12 +83,19 @@ pub fn eliminate(prior: Prior, equations: [Equation], freedom: Size) -> Eliminat
       if edit offsets[i] is some(offset) { drags[i] = offset.take_out(pivot, source, regression) }
     }
 
-    steps.push(Step { equation, source, gains, drags })
-    offsets.push(if source is :doubt(_) { pivot.offset() } else { none })
+    steps.push(Step { equation, source, unit, gains, drags })
+    offsets.push(if source is :doubt(_) { whole.offset() } else { none })
     if source is :freedom { freedom_left -= 1 }
   }
 
   Elimination { rows, steps }
+}
+
+// A huge pivot is scaled down, or else a tiny row's gain could underflow and the row would ignore
+// it. A power of two adds no rounding.
+fn unit_for(spread: F64) -> F64 {
+  (_, exponent) = spread.frexp()
+  F64(1).ldexp(max(exponent - 1, 0))
 }
 
 fn starting_rows(prior: Prior) -> List<Row> {
@@ -155,6 +165,14 @@ fn Row.part(self, source: Source) -> [F64] {
 // Returns how this row's doubt has to vary, to cancel its loadings and keep it still.
 fn Row.offset(self) -> Row {
   Row { loadings: @loadings.map(loading => -loading), doubts: @doubts.map(_ => 0.0), rounding: 0.0 }
+}
+
+fn Row.divided_by(self, unit: F64) -> Row {
+  Row {
+    loadings: @loadings.map(loading => loading / unit),
+    doubts: @doubts.map(doubt => doubt / unit),
+    rounding: @rounding / unit,
+  }
 }
 
 // Subtracts the multiple of the pivot that best explains this row, and returns that multiple.

@@ -61,8 +61,8 @@ fn solve_means(prior: Prior, steps: [Step], limit: F64) -> List<F64> fails Unsol
   for _ in 0..pass_count {
     for at, step in steps {
       move = allowed_move(step.source, step.equation.shortfall(means), moved[at], limit)
-      vector.add_scaled(edit means, move, step.gains)
-      vector.add_scaled(edit moved[..at], move, step.drags)
+      vector.add_scaled(edit means, move / step.unit, step.gains)
+      vector.add_scaled(edit moved[..at], move / step.unit, step.drags)
       moved[at] += move
     }
   }
