@@ -45,3 +45,18 @@ test "a sum is free if it keeps a billionth of its spread, and determined if it 
   model.observe(labels[outside], 0.0)
   expect model.determined().has(labels[sum])
 }
+
+// d is b + c, and e is a + c. Holding d still would keep both totals, but take e's freedom away.
+test "a variable isn't called determined if that would distort another's spread" {
+  var model = from_loadings([0.0; 5], [
+    [1e7, -2e7, -2e7],
+    [-3e10, -3e10, 1e10],
+    [-3.0, -1.0, -3.0],
+    [-3e10 - 3.0, -3e10 - 1.0, 1e10 - 3.0],
+    [1e7 - 3.0, -2e7 - 1.0, -2e7 - 3.0],
+  ])
+
+  model.observe_weighted_total([("a", 1.0), ("c", -1.0)], 0.0)
+  model.observe_weighted_total([("a", 1.0), ("b", 2.0), ("c", -1.0), ("d", 2.0), ("e", -1.0)], 0.0)
+  expect model.spread("e").is_near(7.056078, 1e-4)
+}

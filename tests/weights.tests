@@ -43,7 +43,7 @@ test "terms that are too small to affect a total make no difference to any estim
   held = rng.between(1, size - 1)
   start = correlated(edit rng, size, F64.from_decimal(1, decades))
   truth = start.draw(edit rng, 1).rows[0]
-  faint = F64.from_decimal(1, each(-faintness, -308, -316, -323))
+  faint = F64.from_decimal(1, each(decades - faintness, decades - 19, -308, -316, -323))
   var clean = copy start, model = copy start
   for _ in 0..3 * size {
     at = rng.below(held)
