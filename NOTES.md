@@ -3,11 +3,21 @@
 ## Open questions
 - SPEC.md doesn't say what "within tolerance" is. We take it to cover floating-point rounding, and
   not figures that a person has rounded. So 33.33, 33.33 and 33.33 contradict a total of 100.
+- The tolerance grows with the starting means and spreads, which may be far larger than a total. If a
+  has a spread of 1e15 to mean "unknown", draws miss a + b = 100 by b's whole spread, and a + b = 900
+  is accepted too. With timestamps of 1.8e12, so are both end - start = 5 and end - start = 8.
+  Should a caller be able to set the tolerance, and be refused where it can't be met?
 - A singular covariance that was printed to a few digits is often slightly impossible. It's refused
   like any other, and isn't repaired. Should a caller be able to ask for a repair?
+- A covariance whose flaw has a variance too small for a float, such as [[0, 1e-200], [1e-200, 1]],
+  is refused with no combination, though SPEC.md promises one. Should weights over 1 be allowed there?
 - A covariance in floats can't tell an exact relation from one that's off by 1e-8 of a spread, and
   evidence can magnify that. So rules 4, 6 and 7 hold only to the limit in README.md's Tolerances,
-  which can be large beside a small variable's spread. Should a caller be told that limit?
+  which can be large beside a small variable's spread. With spreads 1e5 apart, a variable with no
+  freedom has been given 15% of its starting spread, and one with 1% left has been called determined.
+  Should a caller be told that limit, or be refused when it's large?
+- Later evidence can take a variable off the determined list. With spreads 1e7 apart, even evidence
+  about unrelated variables can. Should the list only grow, though it would then depend on the order?
 
 ## Rules that must always hold
 1. A variable that I observed comes back exactly as I gave it, in its average and in every draw.
@@ -22,11 +32,12 @@
 ## Other rules
 - Observing a variable again with the same value does nothing (0 and -0 are the same, and the first
   is kept). Any other value is a contradiction, however close.
-- Evidence that's merely unlikely is accepted, however many spreads away it is.
+- Evidence that's merely unlikely is accepted, however many spreads away it is. But a spread that's
+  within a relation's slack doesn't count as freedom here.
 - Evidence that agrees within the tolerance may move the means of unobserved variables by that much,
   even determined ones.
-- Evidence that was accepted with a slight miss is never held against later evidence. What's still
-  free can take any value, and what's implied can take its mean. But the slack may be used up.
+- Evidence that was accepted with a slight miss is never held against later evidence: what's free
+  is still accepted, and so is any variable's own mean. But another slight miss may be refused.
 - Stating a total again with the same weights and value does nothing.
 - If a total already holds, and what's still free in it is too small to show in its rounding (2e-16
   of its size), it says nothing about those variables. If it doesn't hold, they make up the
