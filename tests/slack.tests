@@ -25,6 +25,16 @@ test "a total keeps the size that its near miss needs, and no other total does" 
   expect model.observe("c", 3.000001) fails :contradiction(_)
 }
 
+// The second difference misses the first by the whole tolerance, so it may be refused.
+test "a free sum is accepted after two differences that only just agreed" {
+  var model = independent([1e9, 1e9])
+  model.observe_weighted_total([("a", 1.0), ("b", -1.0)], 94.0)
+  model.observe_weighted_total([("a", 1.0), ("b", -1.0)], 94.002) catch :contradiction(_) {}
+  model.observe_total(["a", "b"], 100.0005)
+  expect model.mean("a").is_near(97.0, 0.01)
+  expect model.mean("b").is_near(3.0, 0.01)
+}
+
 // All the variables are copies of one, and two copies may differ by 2.1e-7.
 test "misses of a relation can't pile up, by each one starting from the last" {
   side = each(-1.0, 1.0)
