@@ -51,12 +51,23 @@ test "misses of a relation can't pile up, by each one starting from the last" {
   expect model.estimates().all(estimate => estimate.mean.abs() <= 2.2e-7)
 }
 
-// Tells a lie that's within a factor of two of the largest that the model accepts. Returns its
-// miss.
-fn stretch(world: World, edit model: Model, statement: Statement, first_miss: F64) -> F64? {
+fn is_accepted(world: World, model: Model, statement: Statement, miss: F64) -> Bool {
+  var trial = copy model
+  world.tell(edit trial, statement, miss) catch :contradiction(_) { return false }
+  true
+}
+
+// Returns the largest miss that the model accepts, to within a factor of two and then `bits` more
+// binary digits.
+fn largest_miss(world: World, model: Model, statement: Statement, start: F64, bits: Size) -> F64? {
   for halvings in 0..60 {
-    miss = first_miss.ldexp(-halvings)
-    world.tell(edit model, statement, miss) catch :contradiction(_) { continue }
+    var miss = start.ldexp(-halvings)
+    if not is_accepted(world, model, statement, miss) { continue }
+    for bit in 1..=bits {
+      larger = miss + start.ldexp(-halvings - bit)
+      if is_accepted(world, model, statement, larger) { miss = larger }
+    }
+
     return miss
   }
 
@@ -81,7 +92,9 @@ test "however far the slack was stretched, what's free, implied or said before i
   seed: u32,
   size: Few,
   decades: Decades,
+  is_to_the_edge: Bool,
 ) {
+  bits = if is_to_the_edge { 24 } else { 0 }
   var rng = random.new(seed)
   world = World.with_sums(edit rng, size, decades)
   var model = world.model(), exact = Exact.new(world.means, world.covariance)
@@ -90,7 +103,8 @@ test "however far the slack was stretched, what's free, implied or said before i
     statement = world.true_statement(edit rng, told)
     if exact.knows_total(statement.weights) {
       first_miss = 1e-5 * rng.normal() * world.size_of(statement, model, told)
-      if stretch(world, edit model, statement, first_miss) is some(miss) {
+      if largest_miss(world, model, statement, first_miss, bits) is some(miss) {
+        world.tell(edit model, statement, miss)
         lies.push((statement, miss))
       }
     } else {
@@ -105,4 +119,26 @@ test "however far the slack was stretched, what's free, implied or said before i
   before = model.estimates()
   for (statement, miss) in lies { world.tell(edit model, statement, miss) }
   expect model.estimates() == before
+}
+
+// However many sums are pushed to the very edge, the rounding of later means can't tip one over.
+test "a free total is accepted after each total before it was missed by all that's allowed" (
+  seed: u32,
+  size: Few,
+) {
+  var rng = random.new(seed)
+  world = World.new(edit rng, size, 0)
+  var model = world.model(), exact = Exact.new(world.means, world.covariance)
+  var told = List<Statement>()
+  for _ in 0..2 * size {
+    statement = world.true_statement(edit rng, told)
+    if exact.knows_total(statement.weights) { continue }
+    expect world.tell(edit model, statement) succeeds
+    exact.observe(statement.weights, statement.total)
+    told.push(statement)
+    first_miss = 1e-11 * rng.normal() * world.size_of(statement, model, told)
+    if largest_miss(world, model, statement, first_miss, 24) is some(miss) {
+      world.tell(edit model, statement, miss)
+    }
+  }
 }
