@@ -224,7 +224,7 @@ fn Model.weights_of(self, terms: [(Text, F64)]) -> List<F64> fails Refusal {
 
 fn Model.learn(edit self, fact: Fact) fails Unsolved {
   if @evidence.has(fact) { return }
-  (evidence, variables) = @evidence.learn(fact, @prior, means_of(@variables))
+  (evidence, variables) = @evidence.learn(fact, @prior, @variables)
   @variables = variables
   @evidence = evidence
 }

@@ -7,7 +7,7 @@
 // well be constant, and conditioning on it would take away real freedom for the sake of rounding
 // error. Its equation is met by moving the doubtful variables instead.
 import math
-import ./equation { Equation, tolerance }
+import ./equation { Equation, tolerance, usable_share }
 import ./prior { Prior }
 import ./vector
 
@@ -49,7 +49,7 @@ type Pending { equation: Equation, row: Row, shortfall: F64, size: F64 }
 // the total holds anyway, meeting it exactly would move variables for the sake of that rounding.
 fn Pending.is_lost_in_rounding(self) -> Bool {
   not @equation.is_exact
-    and @shortfall.abs() <= tolerance * @size
+    and @shortfall.abs() <= usable_share * tolerance * @size
     and @row.spread() + @row.doubt() <= F64.epsilon() * @size
 }
 

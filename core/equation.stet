@@ -7,6 +7,9 @@ import ./vector
 // How far an equation may miss, as a share of the size of its terms.
 pub const tolerance = 1e-12
 
+// Evidence may use up this share of the tolerance. The rest is for the rounding of later means.
+pub const usable_share = 0.95
+
 // Says that a weighted sum of all the variables has this value.
 pub data Equation {
   weights: List<F64>,
@@ -61,6 +64,17 @@ pub fn Equation.size(self, prior: Prior, means: [F64]) -> F64 {
   max(size, @least_size)
 }
 
+// Returns the sum of its terms in these means, ignoring signs, or its value if that's larger.
+fn Equation.figures(self, means: [F64]) -> F64 {
+  terms = math.sum_of_pairs(@weights, means, (weight, mean) => (weight * mean).abs())
+  max(@known_size + terms, @value.abs())
+}
+
+// Returns how far it could miss just because its value and these means are rounded to floats.
+pub fn Equation.rounding(self, means: [F64]) -> F64 {
+  if @is_exact { 0.0 } else { F64.epsilon() * @figures(means) }
+}
+
 // Returns false if a term overflows, or if its spread underflows and would pass for a constant's.
 // That does no harm if the other terms are so much larger that the allowance covers it.
 pub fn Equation.is_in_range(self, prior: Prior, means: [F64]) -> Bool {
@@ -83,6 +97,13 @@ pub fn Equation.allowance(self, prior: Prior, means: [F64]) -> F64 {
 
 pub fn Equation.holds(self, prior: Prior, means: [F64]) -> Bool {
   @shortfall(means).abs() <= @allowance(prior, means)
+}
+
+// It holds, with room to spare for the rounding of later means.
+pub fn Equation.agrees(self, prior: Prior, means: [F64]) -> Bool {
+  claim if result { @holds(prior, means) }
+
+  @shortfall(means).abs() / usable_share <= @allowance(prior, means)
 }
 
 // The weighted sum's spread is within the tolerance, so it's all but the same in every draw.

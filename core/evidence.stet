@@ -36,12 +36,16 @@ fn Evidence.and_also(self, fact: Fact) -> Evidence fails Unsolved {
   extended
 }
 
-// Takes in a fact, and returns the variables given all the evidence. `means` are those so far.
-pub fn Evidence.learn(self, fact: Fact, prior: Prior, means: [F64]) -> (Evidence, List<Variable>)
-    fails Unsolved {
+// Takes in a fact, and returns the variables given all the evidence. `before` has those so far.
+pub fn Evidence.learn(
+  self,
+  fact: Fact,
+  prior: Prior,
+  before: [Variable],
+) -> (Evidence, List<Variable>) fails Unsolved {
   extended = @and_also(fact)
   variables = extended.apply(prior, :allowed) catch :inconsistent {
-    return @carry_on(fact, prior, means) catch _ { fail :inconsistent }
+    return @carry_on(fact, prior, before) catch _ { fail :inconsistent }
   }
 
   (extended, variables)
@@ -51,26 +55,46 @@ pub fn Evidence.learn(self, fact: Fact, prior: Prior, means: [F64]) -> (Evidence
 // a total's size, or change where a miss ends up. That isn't the new fact's fault. So this starts
 // from the means so far, and leaves each miss as it is. The new fact gets no slack from the
 // covariance, or else misses could pile up.
-fn Evidence.carry_on(self, fact: Fact, prior: Prior, means: [F64]) -> (Evidence, List<Variable>)
-    fails Unsolved {
+fn Evidence.carry_on(
+  self,
+  fact: Fact,
+  prior: Prior,
+  before: [Variable],
+) -> (Evidence, List<Variable>) fails Unsolved {
+  means = means_of(before)
   as_met = Evidence { observed: @observed, totals: @totals.map(total => total.as_met_by(means)) }
   variables = as_met.and_also(fact).apply(Prior { ..prior, means }, :used_up)
+  new_means = means_of(variables)
 
   var extended = @and_also(fact)
   for at, total in @totals {
-    if not total.substituting(extended.observed).holds(prior, means_of(variables)) {
+    if not total.substituting(extended.observed).agrees(prior, new_means) {
       extended.totals[at].least_size = total.substituting(@observed).size(prior, means)
     }
   }
 
+  // Only a free fact may take a total into the room that's kept for rounding. Any other could be
+  // chosen to use that room up.
+  is_free = @leaves_free(fact, prior, before)
   for total in extended.totals {
     left = total.substituting(extended.observed)
-    if not (left.holds(prior, means_of(variables)) and left.is_steady(prior, variables)) {
+    if not (left.holds(prior, new_means) and left.is_steady(prior, variables)) {
       fail :inconsistent
     }
+
+    is_worse = total.shortfall(new_means).abs() > total.shortfall(means).abs()
+    if is_worse and not is_free and not left.agrees(prior, new_means) { fail :inconsistent }
   }
 
   (extended, variables)
+}
+
+// What the fact is about still varies.
+fn Evidence.leaves_free(self, fact: Fact, prior: Prior, variables: [Variable]) -> Bool {
+  match fact {
+    :observed(variable, _) => not variables[variable].is_determined()
+    :total(equation) => not equation.substituting(@observed).is_steady(prior, variables)
+  }
 }
 
 // Returns the variables given this evidence.

@@ -25,16 +25,16 @@ pub fn condition(prior: Prior, equations: [Equation], slack: Slack) -> List<Vari
   }
 
   found = eliminate(prior, equations, prior.factor.rank())
-  means = solve_means(prior, found.steps, if slack is :allowed { doubt_limit } else { 0.0 })
+  means = solve_means(prior, found.steps, slack)
   if means.any(mean => not mean.is_finite()) { fail :beyond_precision }
   if equations.any(equation => not equation.is_in_range(prior, means)) { fail :beyond_precision }
 
   // An equation that had freedom to use can't contradict the others.
-  if found.steps.any(step => step.source is :freedom and not step.equation.holds(prior, means)) {
+  if found.steps.any(step => step.source is :freedom and not step.equation.agrees(prior, means)) {
     fail :beyond_precision
   }
 
-  if equations.any(equation => not equation.holds(prior, means)) { fail :inconsistent }
+  if equations.any(equation => not equation.agrees(prior, means)) { fail :inconsistent }
 
   settled = settle(prior, equations, found, means)
   prove identical(means_of(settled), means)
@@ -56,11 +56,17 @@ fn are_steady(equations: [Equation], prior: Prior, variables: [Variable]) -> Boo
   equations.all(equation => equation.is_steady(prior, variables))
 }
 
-fn solve_means(prior: Prior, steps: [Step], limit: F64) -> List<F64> fails Unsolved {
+fn solve_means(prior: Prior, steps: [Step], slack: Slack) -> List<F64> fails Unsolved {
+  limit = if slack is :allowed { doubt_limit } else { 0.0 }
   var means = copy prior.means, moved = List.filled(steps.size, 0.0)
   for _ in 0..pass_count {
     for at, step in steps {
-      move = allowed_move(step.source, step.equation.shortfall(means), moved[at], limit)
+      wanted = step.equation.shortfall(means)
+
+      // With no slack to spare, chasing one total's rounding could tip another over its limit. The
+      // value was rounded once more when the observations were moved into it.
+      if slack is :used_up and wanted.abs() <= 1.5 * step.equation.rounding(means) { continue }
+      move = allowed_move(step.source, wanted, moved[at], limit)
       vector.add_scaled(edit means, move / step.unit, step.gains)
       vector.add_scaled(edit moved[..at], move / step.unit, step.drags)
       moved[at] += move
