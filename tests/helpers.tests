@@ -4,12 +4,13 @@ import normals { Model }
 
 // Independent variables named a, b, c and so on, with means of 0.
 pub fn independent(spreads: [F64]) -> Model {
-  from_loadings(
-    List.filled(spreads.size, 0.0),
-    List.filled_by(spreads.size, i => {
-      List.filled_by(spreads.size, j => if i == j { spreads[i] } else { 0.0 })
-    }),
-  )
+  independent_around(List.filled(spreads.size, 0.0), spreads)
+}
+
+pub fn independent_around(means: [F64], spreads: [F64]) -> Model {
+  from_loadings(means, List.filled_by(spreads.size, i => {
+    List.filled_by(spreads.size, j => if i == j { spreads[i] } else { 0.0 })
+  }))
 }
 
 // Variables named a, b, c and so on, each a weighted sum of the same independent shocks.
