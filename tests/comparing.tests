@@ -31,7 +31,7 @@ fn expect_draws_obey(world: World, model: Model, told: [Statement], edit rng: Rn
     }
 
     weights = List.filled_by(world.units.size, i => F64(statement.weights[i]) / world.units[i])
-    tolerance = 1e-11 * world.size_of(statement, model, told)
+    tolerance = 10.0 * world.tolerance_of(statement, model, told)
     for row in rows {
       expect math.exact_dot(weights, row).is_near(F64(statement.total), tolerance)
     }
@@ -87,13 +87,13 @@ test "three dozen variables agree with the exact model" {
 // How far README.md lets a weighted sum be from its exact value, where spreads are far apart.
 fn limit(world: World, model: Model, exact: Exact, told: [Statement], statement: Statement) -> F64 {
   split = exact.split(statement.weights)
-  var totals_size = world.size_of(statement, model, told), relation_size = 0.0
+  var tolerances = world.tolerance_of(statement, model, told), relation_size = 0.0
   for at, multiple in split.multiples {
-    totals_size += multiple.abs() * world.size_of(told[at], model, told)
+    tolerances += multiple.abs() * world.tolerance_of(told[at], model, told)
   }
 
   for i, weight in split.rest { relation_size += weight.abs() * world.spread(i) }
-  1e-6 * relation_size + 2e-12 * totals_size
+  1e-6 * relation_size + 2.0 * tolerances
 }
 
 fn expect_within_limits(world: World, model: Model, exact: Exact, told: [Statement]) {

@@ -1,6 +1,8 @@
 // Totals of figures that are far larger than the differences that matter.
+import math
 import normals { Conflict }
-import ./helpers { independent_around, names }
+import random
+import ./helpers { independent_around, names, state }
 
 test "two timestamps can't be both 5 and 8 apart" {
   var model = independent_around([1.8e12, 1.8e12 + 10.0], [10.0, 10.0])
@@ -44,4 +46,57 @@ test "sixty figures agree with their total in decimals and in floats, whichever 
       for name in names(60) { expect model.observe(name, figure) succeeds }
     }
   }
+}
+
+type Count = Int where 1 <= it <= 60
+type Digits = Int where 8 <= it <= 15
+
+// The figures are whole numbers of cents, with either sign. Any of them may be observed before the
+// total is stated, and the rest are observed after it.
+test "a total may miss by 1e-14 of its figures, which covers decimals and floats" (
+  seed: u32,
+  count: Count,
+  digits: Digits,
+) {
+  var rng = random.new(seed)
+  cents = List.filled_by(count, _ => rng.between(10.pow(digits - 1), 10.pow(digits)))
+  signs = List.filled_by(count, _ => if rng.chance(0.8) { 1 } else { -1 })
+  figures = cents.map(each => F64.from_decimal(each, -2))
+  weights = signs.map(sign => F64(sign))
+  var in_cents = 0, in_floats = 0.0
+  for i, sign in signs {
+    in_cents += sign * cents[i]
+    in_floats += weights[i] * figures[i]
+  }
+
+  var model =
+    independent_around(figures.map(figure => figure.ceil() + 1.0), List.filled(count, 1.0))
+  early = rng.between(0, count)
+  for i in 0..early { model.observe(model.names[i], figures[i]) }
+  for total in [F64.from_decimal(in_cents, -2), in_floats] { state(edit model, weights, total) }
+
+  tolerance = 1e-14 * math.exact_sum(figures)
+  for i in early..=count {
+    for row in model.draw(edit rng, 2).rows {
+      expect math.exact_dot(weights, row).is_near(in_floats, 10.0 * tolerance)
+    }
+
+    if i == early or i == count {
+      known = math.exact_dot(weights, model.estimates().map(each => each.mean))
+      for side in [-1.1, 1.1] {
+        expect state(edit model, weights, known + side * tolerance) fails :contradiction(_)
+      }
+    }
+
+    if i < count { model.observe(model.names[i], figures[i]) }
+  }
+}
+
+// Each small figure is just too small to change the running sum, which is the worst case for
+// floats.
+test "a sum in floats that loses 59 of its 60 figures is accepted" {
+  figures = List.filled_by(60, i => if i == 0 { F64(1).ldexp(53) } else { 1.0 })
+  var model = independent_around(figures, [1.0; 60])
+  for i, name in names(60) { model.observe(name, figures[i]) }
+  expect model.observe_total(names(60), figures[0]) succeeds
 }

@@ -23,6 +23,12 @@ pub fn names(count: Size) -> List<Text> {
   List.filled_by(count, i => if i < 26 { "{Char(u8(97 + i))}" } else { "x{i}" })
 }
 
+// States a total that has a weight for every variable.
+pub fn state(edit model: Model, weights: [F64], total: F64) {
+  terms = List.filled_by(weights.size, i => (copy model.names[i], weights[i]))
+  model.observe_weighted_total(terms, total)
+}
+
 pub fn expect_estimate(model: Model, name: Str, mean: F64, spread: F64) {
   expect model.mean(name).is_near(mean, 1e-12)
   expect model.spread(name).is_near(spread, 1e-12)

@@ -75,9 +75,9 @@ test "the rounding in a large total doesn't contradict a small variable" {
   expect_estimate(model, "c", 0.9, 0.0)
 }
 
-// In each case, one of the things that README.md lists gives a + b a size of a million.
-test "a total that's stated again may be off by 1e-12 of its size, and no more" {
-  (mean, spread, total) = each((0.0, 1.0, 1e6), (5e5, 1.0, 0.0), (0.0, 5e5, 0.0))
+// In each case, one of the things that README.md lists gives a + b a tolerance of a millionth.
+test "a total that's stated again may be off by its tolerance, and no more" {
+  (mean, spread, total) = each((0.0, 1.0, 1e8), (5e7, 1.0, 0.0), (0.0, 5e5, 0.0))
   var model = from_loadings([mean, mean], [[spread, 0.0], [0.0, spread]])
   model.observe_total(["a", "b"], total)
   sign = each(-1.0, 1.0)
@@ -85,12 +85,12 @@ test "a total that's stated again may be off by 1e-12 of its size, and no more" 
   model.observe_total(["a", "b"], total + sign * 0.9e-6)
 }
 
-test "an observed variable adds its value to a total's size, and not its starting spread" {
+test "an observed variable adds its value to a total's tolerance, and not its starting spread" {
   var model = independent([1e9, 1e9])
   model.observe("a", 3e6)
   model.observe("b", -2e6)
-  expect model.observe_total(["a", "b"], 1e6 + 5.5e-6) fails :contradiction(_)
-  model.observe_total(["a", "b"], 1e6 + 4.5e-6)
+  expect model.observe_total(["a", "b"], 1e6 + 5.5e-8) fails :contradiction(_)
+  model.observe_total(["a", "b"], 1e6 + 4.5e-8)
 }
 
 test "figures that were rounded by hand contradict their total" {

@@ -2,7 +2,7 @@
 import math
 import normals { Model }
 import random { Rng }
-import ./helpers { expect_estimate, from_loadings, independent, names }
+import ./helpers { expect_estimate, from_loadings, independent, names, state }
 
 // An optimizer left 1e-20 where it meant 0. In floats, 0.1 + 0.2 isn't quite 0.3.
 test "a total's rounding says nothing about a variable that has next to no weight in it" {
@@ -21,11 +21,6 @@ fn correlated(edit rng: Rng, size: Size, mean: F64) -> Model {
       List.filled_by(size, j => if i == j { 1.0 } else if j < i { 0.2 * rng.float() } else { 0.0 })
     }),
   )
-}
-
-fn state(edit model: Model, weights: [F64], total: F64) {
-  terms = List.filled_by(weights.size, i => (copy model.names[i], weights[i]))
-  model.observe_weighted_total(terms, total)
 }
 
 type MeanDecades = Int where 1 <= it <= 9

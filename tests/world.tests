@@ -107,15 +107,32 @@ pub fn World.tell(self, edit model: Model, statement: Statement, miss: F64 = 0.0
   }
 }
 
-// The size of a total, as README.md defines it.
-pub fn World.size_of(self, statement: Statement, model: Model, told: [Statement]) -> F64 {
+// The sum of a total's terms, ignoring signs. A variable counts as the larger of its figure, and
+// its starting spread times `spread_share`.
+pub fn World.size_of(
+  self,
+  statement: Statement,
+  model: Model,
+  told: [Statement],
+  spread_share: F64 = 1.0,
+) -> F64 {
   observed = told.filter_map(each => @observation(each)).map(((i, _)) => i)
   var size = 0.0
   for i, weight in statement.weights {
     if weight == 0 { continue }
-    at_start = if observed.has(i) { 0.0 } else { max(F64(@means[i].abs()), @spread(i)) }
+    at_start = if observed.has(i) {
+      0.0
+    } else {
+      max(F64(@means[i].abs()), spread_share * @spread(i))
+    }
+
     size += F64(weight.abs()) * max(at_start, model.mean(model.names[i]).abs() / @units[i])
   }
 
   size
+}
+
+// README.md allows a total 1e-14 of each figure, or 1e-12 of each starting spread.
+pub fn World.tolerance_of(self, statement: Statement, model: Model, told: [Statement]) -> F64 {
+  1e-14 * @size_of(statement, model, told, 100.0)
 }
