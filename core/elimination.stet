@@ -43,14 +43,12 @@ pub data Step {
 pub data Elimination { rows: List<Row>, steps: List<Step> }
 
 // An equation that has no step yet. Its row and its shortfall are what the steps so far leave.
-type Pending { equation: Equation, row: Row, shortfall: F64, size: F64 }
+type Pending { equation: Equation, row: Row, shortfall: F64, size: F64, rounding: F64 }
 
 // What's still free in a total may be too small to show in its value, which is a rounded sum. If
 // the total holds anyway, meeting it exactly would move variables for the sake of that rounding.
 fn Pending.is_lost_in_rounding(self) -> Bool {
-  not @equation.is_exact
-    and @shortfall.abs() <= usable_share * tolerance * @size
-    and @row.spread() + @row.doubt() <= F64.epsilon() * @size
+  @shortfall.abs() <= usable_share * tolerance * @size and @row.spread() + @row.doubt() <= @rounding
 }
 
 // At most `freedom` equations are met with the variables' freedom.
@@ -61,6 +59,7 @@ pub fn eliminate(prior: Prior, equations: [Equation], freedom: Size) -> Eliminat
     row: weighted_sum(prior, rows, equation.weights),
     shortfall: equation.shortfall(prior.means),
     size: equation.size(prior, prior.means),
+    rounding: equation.rounding(prior.means),
   })
 
   var offsets = List<Row?>()  // For each step that used a doubt, how that doubt now varies.

@@ -7,6 +7,10 @@ import ./vector
 // How far an equation may miss, as a share of the size of its terms.
 pub const tolerance = 1e-12
 
+// A figure, such as a mean or an observed value, adds only this share of itself to a size. So it
+// allows a miss of 1e-14, where adding up 60 figures in floats can be off by 6.6e-15.
+const figure_share = 1e-2
+
 // Evidence may use up this share of the tolerance. The rest is for the rounding of later means.
 pub const usable_share = 0.95
 
@@ -56,9 +60,10 @@ pub fn Equation.shortfall(self, means: [F64]) -> F64 {
 
 // Returns the size of the numbers that went into the sum, which sets the scale of its rounding.
 pub fn Equation.size(self, prior: Prior, means: [F64]) -> F64 {
-  var size = @known_size
+  var size = figure_share * @known_size
   for i, weight in @weights {
-    size += weight.abs() * max(max(means[i].abs(), prior.means[i].abs()), prior.spreads[i])
+    figure = weight.abs() * max(means[i].abs(), prior.means[i].abs())
+    size += max(figure_share * figure, weight.abs() * prior.spreads[i])
   }
 
   max(size, @least_size)
