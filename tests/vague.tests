@@ -1,6 +1,9 @@
 // Variables that are given a huge spread, to mean "unknown".
-import random
-import ./helpers { independent }
+import normals { Model }
+import random { Rng }
+import ./exact { Exact }
+import ./helpers { independent, state }
+import ./world { Statement, World }
 
 test "an unknown variable takes its mean and spread from a total" {
   spread = F64.from_decimal(1, each(6..=18))
@@ -11,4 +14,94 @@ test "an unknown variable takes its mean and spread from a total" {
   expect model.determined().is_empty()
   expect model.draw(edit rng, 1000).rows.all(row => (row[0] + row[1]).is_near(100.0, 0.01))
   expect model.observe_total(["a", "b"], each(100.5, 900.0)) fails :contradiction(_)
+}
+
+// Its first `count` variables are independent, with means of 0 and spreads of 1.
+fn with_unknowns(edit rng: Rng, size: Size, count: Size) -> World {
+  var world = World.new(edit rng, size, 0)
+  for i in 0..count {
+    world.means[i] = 0
+    for j in 0..size {
+      world.covariance[i][j] = if i == j { 1 } else { 0 }
+      world.covariance[j][i] = world.covariance[i][j]
+    }
+  }
+
+  world
+}
+
+fn expect_exact(world: World, model: Model, exact: Exact, scales: [Int]) {
+  for i, estimate in model.estimates() {
+    scale = F64(scales[i])
+    spread = scale * exact.covariance(i, i).sqrt()
+    error = 1e-6 * (1.0 + spread)
+    expect (scale * estimate.mean / world.units[i]).is_near(scale * exact.mean(i), error)
+    expect (scale * estimate.spread / world.units[i]).is_near(spread, error)
+    expect model.determined().has(estimate.name) == exact.is_determined(i)
+  }
+}
+
+type Few = Int where 1 <= it <= 7
+
+// A weight of 1e15 on a spread of 1 is a spread of 1e15 in other units. The totals are of a few
+// units or a few thousand, or all 0, and each names at most one of the unknown variables.
+test "totals with an unknown variable agree with the exact model, in any order and units" (
+  seed: u32,
+  size: Few,
+  is_all_zero: Bool,
+) {
+  var rng = random.new(seed)
+  count = rng.between(1, size)
+  var world = with_unknowns(edit rng, size, count)
+  if is_all_zero {
+    (world.means, world.truth) = (List.filled(size, 0), List.filled(size, 0))
+  }
+
+  scales = List.filled_by(size, i => if i < count { 10.pow(rng.between(6, 18)) } else { 1 })
+  var model = world.model(), exact = Exact.new(world.means, world.covariance)
+  var told = List<Statement>()
+  for _ in 0..size + 4 {
+    plain = world.true_statement(edit rng, told)
+    if plain.weights[..count].count(weight => weight != 0) > 1 { continue }
+    weights = List.filled_by(size, i => plain.weights[i] * scales[i])
+    statement = Statement { weights, total: plain.total }
+
+    // A total is allowed a thousandth of its second largest spread, which is at most about 20.
+    if exact.knows_total(weights) {
+      multiples = exact.split(weights).multiples.sum(multiple => multiple.abs())
+      expect world.tell(edit model, statement, 0.05 * (1.0 + multiples)) fails :contradiction(_)
+    }
+
+    world.tell(edit model, statement)
+    exact.observe(weights, statement.total)
+    told.push(plain)
+    expect_exact(world, model, exact, scales)
+  }
+}
+
+test "one unknown variable is answered however vague it is, and whatever the total" {
+  spread = each(1e12, 1e15, 1e30, 1e150)
+  total = each(0.0, 1e-3, 100.0, 1e7)
+  var model = independent([spread, 1.0]), rng = random.new(1)
+  model.observe_total(["a", "b"], total)
+  expect model.spread("a").is_near(1.0, 1e-9)
+  expect model.draw(edit rng, 10).rows.all(row => (row[0] + row[1]).is_near(total, 1e-8))
+  expect model.observe_total(["a", "b"], total + 0.01) fails :contradiction(_)
+  model.observe("b", 0.0)
+  expect model.observe_total(["a"], total + 1e-6) fails :contradiction(_)
+}
+
+// The answer is that a and c each have a spread of a half.
+test "two unknown variables in one total are answered rightly, or refused with no effect" {
+  spread = F64.from_decimal(1, each(6..=18))
+  var model = independent([spread, 1.0, spread])
+  state(edit model, [1.0, 0.0, -1.0], 0.0)
+  before = model.estimates()
+  state(edit model, [1.0, 1.0, 1.0], 100.0) catch :beyond_precision {
+    expect spread > 1e9 and model.estimates() == before
+    return
+  }
+
+  expect model.spread("a").is_near(0.5, 0.01)
+  expect state(edit model, [1.0, 1.0, 1.0], 100.5) fails :contradiction(_)
 }
