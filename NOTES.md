@@ -1,7 +1,10 @@
 # Notes
 
 ## Open questions
-None.
+- A total with two unknown variables still has a tolerance of 1e-12 of their spreads. At 1e15 each,
+  a + c = 100 and a + c = 900 are both accepted, and so is a total of 0 whose small term is buried.
+  In other units, 100 there is a sum in floats that should have been 0, which has to be accepted.
+  Should such totals be refused all the same?
 
 ## Rules that must always hold
 1. A variable that I observed comes back exactly as I gave it, in its average and in every draw.

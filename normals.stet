@@ -48,7 +48,7 @@ pub fn Model.new(names: [Text], means: [F64], covariance: [List<F64>]) -> Model 
   if means.size != names.size { fail :wrong_size }
   if means.any(mean => not mean.is_finite()) { fail :not_finite }
 
-  prior = Prior.new(means, checked_factor(names, covariance))
+  prior = Prior.new(means, covariance, checked_factor(names, covariance))
   Model { names, evidence: Evidence.new(names.size), variables: prior.variables(), prior }
 }
 

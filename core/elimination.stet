@@ -18,6 +18,10 @@ pub const rounding_share = 1e-13
 // divided by a pivot's spread, which is at least 1e-6, so one rounding gives this share of a doubt.
 const doubt_share_in_loadings = 1e-2
 
+// A variable's row is found from the rest of its total if that leaves this many times less
+// rounding.
+const pinning_gain = 1e6
+
 // How a variable, or a weighted sum of variables, varies.
 pub data Row {
   loadings: List<F64>,
@@ -85,9 +89,50 @@ pub fn eliminate(prior: Prior, equations: [Equation], freedom: Size) -> Eliminat
     steps.push(Step { equation, source, unit, gains, drags })
     offsets.push(if source is :doubt(_) { whole.offset() } else { none })
     if source is :freedom { freedom_left -= 1 }
+    pin_vague_rows(prior, steps, edit rows, edit pending)
   }
 
   Elimination { rows, steps }
+}
+
+// A step cancels nearly all of a vague variable's row, and the rounding that's left can bury the
+// spread that it should have. But from then on it just offsets the rest of that total, so its row
+// is found from theirs. That may let another total pin a variable, so this goes round again.
+fn pin_vague_rows(prior: Prior, steps: [Step], edit rows: [Row], edit pending: [Pending]) {
+  for _ in 0..steps.size {
+    var is_done = true
+    for step in steps {
+      (variable, row) = pinned_row(prior, rows, step.equation) else continue
+      rows[variable] = row
+      is_done = false
+      for edit other in pending {
+        if other.equation.weights[variable] == 0.0 { continue }
+        fresh = weighted_sum(prior, rows, other.equation.weights)
+        if fresh.rounding < other.row.rounding { other.row = fresh }
+      }
+    }
+
+    if is_done { return }
+  }
+}
+
+// If one variable has nearly all the rounding in a total, returns it and a more accurate row for
+// it.
+fn pinned_row(prior: Prior, rows: [Row], total: Equation) -> (Int, Row)? {
+  if total.is_exact { return none }
+  var errors = List.filled_by(rows.size, i => total.weights[i].abs() * rows[i].rounding)
+  vaguest = try errors.find_max_by(error => error)
+  its_error = replace(edit errors[vaguest], 0.0)
+  if its_error <= pinning_gain * vector.largest_magnitude(errors) { return none }
+
+  var weights = copy total.weights
+  its_weight = replace(edit weights[vaguest], 0.0)
+  var rest = weighted_sum(prior, rows, weights)
+
+  // A spread that's too faint to show in the total still isn't freedom.
+  rest.rounding = max(rest.rounding, total.rounding(prior.means))
+  row = rest.divided_by(-its_weight)
+  if row.rounding < rows[vaguest].rounding { (vaguest, row) } else { none }
 }
 
 // A huge pivot is scaled down, or else a tiny row's gain could underflow and the row would ignore
@@ -170,7 +215,7 @@ fn Row.divided_by(self, unit: F64) -> Row {
   Row {
     loadings: @loadings.map(loading => loading / unit),
     doubts: @doubts.map(doubt => doubt / unit),
-    rounding: @rounding / unit,
+    rounding: @rounding / unit.abs(),
   }
 }
 

@@ -11,6 +11,11 @@ pub const tolerance = 1e-12
 // allows a miss of 1e-14, where adding up 60 figures in floats can be off by 6.6e-15.
 const figure_share = 1e-2
 
+// A total pins its vaguest variable to the others, so that variable's starting spread counts for at
+// most this many times the next largest. A correlated variable counts in full, since it has the
+// covariance's rounding in it too.
+const vagueness_limit = 1e9
+
 // Evidence may use up this share of the tolerance. The rest is for the rounding of later means.
 pub const usable_share = 0.95
 
@@ -60,13 +65,29 @@ pub fn Equation.shortfall(self, means: [F64]) -> F64 {
 
 // Returns the size of the numbers that went into the sum, which sets the scale of its rounding.
 pub fn Equation.size(self, prior: Prior, means: [F64]) -> F64 {
+  spread_limit = if @is_exact { F64.infinity() } else { vagueness_limit * @second_spread(prior) }
   var size = figure_share * @known_size
   for i, weight in @weights {
     figure = weight.abs() * max(means[i].abs(), prior.means[i].abs())
-    size += max(figure_share * figure, weight.abs() * prior.spreads[i])
+    var spread = weight.abs() * prior.spreads[i]
+    if prior.is_uncorrelated[i] { spread = min(spread, spread_limit) }
+    size += max(figure_share * figure, spread)
   }
 
-  max(size, @least_size)
+  // Means that don't meet it yet will have to be as large as its value.
+  max(max(size, figure_share * @value.abs()), @least_size)
+}
+
+// Returns the second largest of its terms' starting spreads, or 0 if there's no second term.
+fn Equation.second_spread(self, prior: Prior) -> F64 {
+  var first = 0.0, second = 0.0
+  for i, weight in @weights {
+    spread = weight.abs() * prior.spreads[i]
+    second = max(second, min(first, spread))
+    first = max(first, spread)
+  }
+
+  second
 }
 
 // Returns the sum of its terms in these means, ignoring signs, or its value if that's larger.
@@ -93,6 +114,18 @@ pub fn Equation.is_in_range(self, prior: Prior, means: [F64]) -> Bool {
   }
 
   true
+}
+
+// Its allowance is over a hundredth of its figures, and of some term's spread. So the rounding of
+// its vague variables would bury that term.
+pub fn Equation.is_swamped(self, prior: Prior) -> Bool {
+  least = 100.0 * @allowance(prior, prior.means)
+  if @figures(prior.means) >= least { return false }
+  for i, weight in @weights {
+    if 0.0 < weight.abs() * prior.spreads[i] < least { return true }
+  }
+
+  false
 }
 
 // Returns how far the equation may miss.

@@ -43,6 +43,12 @@ pub fn Evidence.learn(
   prior: Prior,
   before: [Variable],
 ) -> (Evidence, List<Variable>) fails Unsolved {
+  if fact is :total(total)
+      and total.value != 0.0
+      and total.substituting(@observed).is_swamped(prior) {
+    fail :beyond_precision
+  }
+
   extended = @and_also(fact)
   variables = extended.apply(prior, :allowed) catch :inconsistent {
     return @carry_on(fact, prior, before) catch _ { fail :inconsistent }

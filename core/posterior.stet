@@ -135,7 +135,8 @@ fn keeps_spreads(found: Elimination, settled: [Variable]) -> Bool {
 // still does harm. So this only calls a variable determined if it's too steady to affect a total.
 fn leave_free(prior: Prior, found: Elimination, means: [F64]) -> List<Variable> {
   List.filled_by(means.size, i => {
-    is_free = found.rows[i].spread() > elimination.rounding_share * prior.spreads[i]
-    Variable { mean: means[i], loadings: if is_free { found.rows[i].loadings } else { none } }
+    row = found.rows[i]
+    is_free = row.spread() > min(row.rounding, elimination.rounding_share * prior.spreads[i])
+    Variable { mean: means[i], loadings: if is_free { row.loadings } else { none } }
   })
 }

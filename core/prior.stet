@@ -3,10 +3,15 @@ import ./cholesky { Dependent, Factor }
 import ./variable { Variable }
 import ./vector
 
-pub data Prior { means: List<F64>, spreads: List<F64>, factor: Factor }
+pub data Prior { means: List<F64>, spreads: List<F64>, is_uncorrelated: List<Bool>, factor: Factor }
 
-pub fn Prior.new(means: [F64], take factor: Factor) -> Prior {
-  Prior { means, spreads: factor.loadings.map(row => vector.length(row)), factor }
+pub fn Prior.new(means: [F64], covariance: [List<F64>], take factor: Factor) -> Prior {
+  Prior {
+    means,
+    spreads: factor.loadings.map(row => vector.length(row)),
+    is_uncorrelated: covariance.map(row => row.count(entry => entry != 0.0) <= 1),
+    factor,
+  }
 }
 
 // Returns the smallest part of a variable's spread that the covariance can tell from rounding

@@ -1,7 +1,7 @@
 // Whatever numbers a caller passes, the package refuses them or gives finite answers.
 import normals { Model }
 import random
-import ./helpers { names }
+import ./helpers { names, state }
 import ./world { Statement, World }
 
 // Generated floats are seldom near the ends of their range, so half of these are powers of ten.
@@ -77,10 +77,13 @@ test "any evidence is refused with no effect, or leaves finite answers" (
   }
 }
 
+// c offsets b's term, so it's determined if the total is too large for that term to show.
 test "a total is refused if holding a determined variable still would overflow" {
   var model = Model.new(names(3), [0.0; 3], chain([1.0, 1e295, 1e-323], -1))
-  terms: List<(Text, F64)> = [("a", 1.0), ("b", 1e-15), ("c", 1e307)]
-  expect model.observe_weighted_total(terms, 0.0) fails :beyond_precision
+  expect state(edit model, [1.0, 1e-20, 1e307], 1e150) fails :beyond_precision
+  state(edit model, [1.0, 1e-15, 1e307], 0.0)
+  expect (1e307 * model.spread("c") / (1e-15 * model.spread("b"))).is_near(1.0, 1e-9)
+  expect_finite(model)
 }
 
 // The total's spread is 1e330 times b's, which is more than a float can hold.

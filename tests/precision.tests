@@ -88,6 +88,18 @@ test "every point of a smooth curve can be observed, though rounding hides most 
   }
 }
 
+// These totals have no figures to speak of, so only the starting spreads give them a tolerance.
+test "a smooth curve that fades to 0 can be stated as totals of one variable each" {
+  var rng = random.new(each(0..3))
+  loadings =
+    List.filled_by(40, i => List.filled_by(60, j => (-(F64(i + 10 - j) / 3.0).powi(2)).exp()))
+  shocks = List.filled_by(60, j => if j < 15 { rng.normal() } else { 0.0 })
+  var model = from_loadings(List.filled(40, 0.0), loadings)
+  for at, name in names(40) {
+    expect model.observe_total([name], math.dot(loadings[at], shocks)) succeeds
+  }
+}
+
 test "evidence that barely stands out from rounding doesn't freeze a variable that's still free" {
   var model = from_loadings([0.0; 4], [
     [1e12, 0.0, 0.0, 0.0],

@@ -74,15 +74,21 @@ fn largest_miss(world: World, model: Model, statement: Statement, start: F64, bi
   none
 }
 
-fn expect_accepts_own_means(model: Model) {
+fn expect_accepts_own_means(start: Model, model: Model) {
   estimates = model.estimates()
   for estimate in estimates {
     var trial = copy model
     trial.observe(estimate.name, estimate.mean)
   }
 
+  // This adds up variables in very different units, so it can be past README.md's limit.
+  total = math.exact_sum(estimates.map(each => each.mean))
   var trial = copy model
-  trial.observe_total(model.names, math.exact_sum(estimates.map(each => each.mean)))
+  trial.observe_total(model.names, total) catch :beyond_precision {
+    spreads = start.estimates().map(each => each.spread)
+    limit = 1e-10 * math.exact_sum(spreads)
+    expect 0.0 < total.abs() < limit and spreads.any(spread => 0.0 < spread < limit)
+  }
 }
 
 type Few = Int where 2 <= it <= 9
@@ -113,7 +119,7 @@ test "however far the slack was stretched, what's free, implied or said before i
       told.push(statement)
     }
 
-    expect_accepts_own_means(model)
+    expect_accepts_own_means(world.model(), model)
   }
 
   before = model.estimates()

@@ -2,7 +2,7 @@
 import normals { Model }
 import random { Rng }
 import ./exact { Exact }
-import ./helpers { independent, state }
+import ./helpers { from_loadings, independent, names, state }
 import ./world { Statement, World }
 
 test "an unknown variable takes its mean and spread from a total" {
@@ -104,4 +104,92 @@ test "two unknown variables in one total are answered rightly, or refused with n
 
   expect model.spread("a").is_near(0.5, 0.01)
   expect state(edit model, [1.0, 1.0, 1.0], 100.5) fails :contradiction(_)
+}
+
+// The tolerance is 2, so the limit is 200.
+test "a total is beyond precision if its figures and a term are both under 100 tolerances" {
+  unit = each(1.0, 1e-100, 1e100)
+  weights = [unit; 3]
+  start = independent([1e12, 190.0, 1e12])
+  var model = copy start
+  expect state(edit model, weights, 190.0 * unit) fails :beyond_precision
+  state(edit model, weights, each(0.0, 210.0) * unit)
+
+  model = independent([1e12, 210.0, 1e12])
+  state(edit model, weights, 190.0 * unit)
+
+  model = start
+  model.observe("c", 0.0)
+  state(edit model, weights, 190.0 * unit)
+}
+
+test "the vaguest variable allows a total a thousandth of the next one's spread, and no more" {
+  var model = independent([1e15, 1.0])
+  model.observe_total(["a", "b"], 100.0)
+  expect model.observe_total(["a", "b"], 100.0011) fails :contradiction(_)
+  model.observe_total(["a", "b"], 100.0009)
+}
+
+// c is correlated with e, so its total is solved last. The others pin nothing until then.
+test "unknown variables are pinned through each other" {
+  var model = from_loadings([0.0; 5], [
+    [1e15, 0.0, 0.0, 0.0, 0.0],
+    [0.0, 1e15, 0.0, 0.0, 0.0],
+    [0.0, 0.0, 1e15, 0.0, 1e13],
+    [0.0, 0.0, 0.0, 1.0, 0.0],
+    [0.0, 0.0, 0.0, 0.0, 1.0],
+  ])
+
+  state(edit model, [1.0, -1.0, 0.0, 0.0, 0.0], 0.0)
+  state(edit model, [0.0, 1.0, -1.0, 0.0, 0.0], 0.0)
+  state(edit model, [0.0, 0.0, 1.0, -1.0, 0.0], 0.0)
+  expect model.estimates().all(estimate => estimate.spread.is_near(1.0, 1e-3))
+}
+
+test "sixty unknown variables can be observed after their total" {
+  var model = independent([1e15; 60])
+  model.observe_total(names(60), 6000.0)
+  for name in names(59) { model.observe(name, 100.0) }
+  expect model.observe("x59", 100.001) fails :contradiction(_)
+  model.observe("x59", 100.0)
+}
+
+test "a total that's 0 but for its rounding is accepted, as is a total of 0 with a faint term" {
+  var model = independent([1.0; 5])
+  model.observe_total(names(3), 0.1 + 0.2 - 0.3)
+  state(edit model, [0.0, 0.0, 0.0, 1.0, 1e-20], 0.0)
+  expect model.spread("d").is_near(1e-20, 1e-30)
+}
+
+// a has a correlation of 0.6 with c.
+test "a vague variable that's correlated with another keeps its whole tolerance" {
+  var model = from_loadings([0.0; 3], [[1e15, 0.0, 0.0], [0.0, 1.0, 0.0], [0.6, 0.0, 0.8]])
+  expect model.observe_total(["a", "b"], 100.0) fails :beyond_precision
+  model.observe_total(["a", "b"], 0.0)
+  expect model.spread("a").is_near(1.0, 1e-9)
+  expect model.spread("c").is_near(0.8, 1e-9)
+}
+
+test "an unknown variable can be observed at any value" {
+  value = each(0.0, 1e-320, 97.0, 1e300)
+  var model = independent([1e15])
+  expect model.observe("a", value) succeeds
+}
+
+// As in determined.tests, d can't be held still, so only the steadiest variables are determined.
+test "an unknown variable keeps its spread when others can't be called determined" {
+  var model = from_loadings([0.0; 7], [
+    [1e7, -2e7, -2e7, 0.0, 0.0],
+    [-3e10, -3e10, 1e10, 0.0, 0.0],
+    [-3.0, -1.0, -3.0, 0.0, 0.0],
+    [-3e10 - 3.0, -3e10 - 1.0, 1e10 - 3.0, 0.0, 0.0],
+    [1e7 - 3.0, -2e7 - 1.0, -2e7 - 3.0, 0.0, 0.0],
+    [0.0, 0.0, 0.0, 1e15, 0.0],
+    [0.0, 0.0, 0.0, 0.0, 1.0],
+  ])
+
+  model.observe_total(["f", "g"], 100.0)
+  state(edit model, [1.0, 0.0, -1.0, 0.0, 0.0], 0.0)
+  state(edit model, [1.0, 2.0, -1.0, 2.0, -1.0], 0.0)
+  expect model.spread("f").is_near(1.0, 1e-9)
 }

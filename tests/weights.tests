@@ -69,6 +69,13 @@ test "a faint term still makes up a difference that isn't rounding" {
   expect model.determined() == ["a", "b"]
 }
 
+test "a term that's too faint to show in a total leaves the other no freedom" {
+  var model = independent([1.0; 2])
+  model.observe_weighted_total([("a", 1.0), ("b", 1e-20)], 1.0)
+  expect model.determined() == ["a"]
+  expect model.observe_total(["a"], 2.0) fails :contradiction(_)
+}
+
 test "an observation counts even if its variable's spread is below the rounding of its mean" {
   var model = from_loadings([1e20, 0.0], [[1.0], [1.0]])
   model.observe("a", 1e20)
