@@ -35,6 +35,24 @@ test "a free sum is accepted after two differences that only just agreed" {
   expect model.mean("b").is_near(3.0, 0.01)
 }
 
+// c is a + b, and all three are fixed, but rounding gives c a trace of d. That trace is magnified
+// if a and b are nearly the same. Observing d shrinks the size that its near miss needs.
+test "a free variable can be observed after a near miss, though a relation's rounding follows it" {
+  var rng = random.new(each(0..50))
+  difference = each(1.0, 1e-2, 1e-4, 1e-5)
+  [a, apart, d] = [1.0, difference, 1e9].map(scale => {
+    List.filled_by(4, i => if i < 3 { scale * rng.normal() } else { 0.0 })
+  }) else panic("there are three")
+
+  b = List.filled_by(4, i => a[i] + apart[i])
+  c = List.filled_by(4, i => a[i] + b[i])
+  var model = from_loadings([0.0; 5], [a, b, c, d, [0.0, 0.0, 0.0, 1e9]])
+  for name in names(3) { model.observe(name, 0.0) }
+  model.observe_total(["d", "e"], 100.0)
+  model.observe_total(["d", "e"], 100.0009)
+  expect model.observe("d", model.mean("d") + model.spread("d")) succeeds
+}
+
 // All the variables are copies of one, and two copies may differ by 2.1e-7.
 test "misses of a relation can't pile up, by each one starting from the last" {
   side = each(-1.0, 1.0)
