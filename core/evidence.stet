@@ -68,8 +68,14 @@ fn Evidence.carry_on(
   before: [Variable],
 ) -> (Evidence, List<Variable>) fails Unsolved {
   means = means_of(before)
-  as_met = Evidence { observed: @observed, totals: @totals.map(total => total.as_met_by(means)) }
-  variables = as_met.and_also(fact).apply(Prior { ..prior, means }, :used_up)
+  is_free = @leaves_free(fact, prior, before)
+  totals = @totals.map(total => total.as_met_by(means))
+  as_met = Evidence { observed: @observed, totals }.and_also(fact)
+  variables = as_met.apply(Prior { ..prior, means }, :used_up) catch unsolved {
+    // A free fact can drag a relation along. From the starting means, that slack can't pile up.
+    if is_free { as_met.apply(prior, :allowed) } else { fail unsolved }
+  }
+
   new_means = means_of(variables)
 
   var extended = @and_also(fact)
@@ -81,7 +87,6 @@ fn Evidence.carry_on(
 
   // Only a free fact may take a total into the room that's kept for rounding. Any other could be
   // chosen to use that room up.
-  is_free = @leaves_free(fact, prior, before)
   for total in extended.totals {
     left = total.substituting(extended.observed)
     if not (left.holds(prior, new_means) and left.is_steady(prior, variables)) {
