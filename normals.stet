@@ -35,6 +35,11 @@ pub type Model {
   // An observation or a total is never changed or forgotten.
   claim every method { @evidence.has_observations_of((old self).evidence) }
   claim every method { @evidence.has_totals_of((old self).evidence) }
+  // No total's tolerance is widened, except by its own figures.
+  claim every method {
+    @evidence.keeps_tolerances_of((old self).evidence, @prior, (old self).variables, @variables)
+  }
+  claim every method { identical(@prior, (old self).prior) }
 
 // The means, and the covariance's rows and columns, are in the order of the names. The covariance
 // may be singular, as it is when one variable is the sum of others.
@@ -223,6 +228,8 @@ fn Model.weights_of(self, terms: [(Text, F64)]) -> List<F64> fails Refusal {
 }
 
 fn Model.learn(edit self, fact: Fact) fails Unsolved {
+  proved require if fact is :total(total) { total.is_as_stated() }
+
   if @evidence.has(fact) { return }
   (evidence, variables) = @evidence.learn(fact, @prior, @variables)
   @variables = variables

@@ -32,6 +32,11 @@ pub fn Equation.fixing(variable_count: Size, variable: Int, value: F64) -> Equat
   Equation { weights: vector.along_axis(variable_count, variable, 1.0), value, is_exact: true }
 }
 
+// It has nothing but weights and a value.
+pub spec fn Equation.is_as_stated(self) -> Bool {
+  identical(self, Equation { weights: @weights, value: @value })
+}
+
 // Returns the same sum, with the value that it has in these means.
 pub fn Equation.as_met_by(self, means: [F64]) -> Equation {
   Equation { ..self, value: math.exact_dot(@weights, means) }
@@ -40,6 +45,7 @@ pub fn Equation.as_met_by(self, means: [F64]) -> Equation {
 // Moves the observed variables' terms into the value. The equation then has to hold for exactly
 // what was observed, and how vague those variables once were no longer blurs it.
 pub fn Equation.substituting(self, observed: [F64?]) -> Equation {
+  claim identical(result.least_size, @least_size)
   claim result.weights.size == @weights.size and every at, observation in observed {
     identical(result.weights.get(at), if observation is none { @weights.get(at) } else { 0.0 })
   }

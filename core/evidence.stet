@@ -150,10 +150,30 @@ pub spec fn Evidence.has_observations_of(self, earlier: Evidence) -> Bool {
   }
 }
 
+// Each earlier total is still there, and nothing in it has changed but perhaps its least size.
 pub spec fn Evidence.has_totals_of(self, earlier: Evidence) -> Bool {
-  every total in earlier.totals {
-    any kept in @totals {
-      identical(kept.weights, total.weights) and identical(kept.value, total.value)
+  @totals.size >= earlier.totals.size and every at, total in earlier.totals {
+    identical(@totals[at], Equation { ..total, least_size: @totals[at].least_size })
+  }
+}
+
+// A new total has no size but that of its own terms. An earlier one is given a least size only if
+// that's no more than the size that it had, and no more than its miss now needs.
+pub spec fn Evidence.keeps_tolerances_of(
+  self,
+  earlier: Evidence,
+  prior: Prior,
+  before: [Variable],
+  after: [Variable],
+) -> Bool {
+  every at, kept in @totals {
+    if earlier.totals.get(at) is some(total) {
+      had = total.substituting(earlier.observed).size(prior, means_of(before))
+      miss = total.substituting(@observed).shortfall(means_of(after)).abs()
+      identical(kept.least_size, total.least_size)
+        or (kept.least_size <= had and kept.least_size <= miss / 0.9e-12)
+    } else {
+      kept.is_as_stated()
     }
   }
 }
