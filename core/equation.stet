@@ -23,8 +23,8 @@ pub const usable_share = 0.95
 pub data Equation {
   weights: List<F64>,
   value: F64,
-  known_size: F64 = 0.0,  // The size of the terms that have been moved into the value.
-  least_size: F64 = 0.0,  // A size that it once had, and needs because it was slightly missed then.
+  known_size: F64 = 0.0,   // The size of the terms that have been moved into the value.
+  least_size: F64 = 0.0,   // Part of a size that it once had, which a slight miss still needs.
   is_exact: Bool = false,  // The value wasn't added up, so it has no rounding error.
 }
 
@@ -37,8 +37,10 @@ pub spec fn Equation.is_as_stated(self) -> Bool {
   identical(self, Equation { weights: @weights, value: @value })
 }
 
-// Returns the same sum, with the value that it has in these means.
+// Returns the same sum, with the value that it has in these means. Their rounding isn't a miss, and
+// mustn't outlast them.
 pub fn Equation.as_met_by(self, means: [F64]) -> Equation {
+  if @shortfall(means).abs() <= @rounding(means) { return self }
   Equation { ..self, value: math.exact_dot(@weights, means) }
 }
 
@@ -148,6 +150,11 @@ pub fn Equation.agrees(self, prior: Prior, means: [F64]) -> Bool {
   claim if result { @holds(prior, means) }
 
   @shortfall(means).abs() / usable_share <= @allowance(prior, means)
+}
+
+// Returns a size at which it would agree with these means, and not much more.
+pub fn Equation.size_for_miss(self, means: [F64]) -> F64 {
+  @shortfall(means).abs() / (0.9 * tolerance)
 }
 
 // The weighted sum's spread is within the tolerance, so it's all but the same in every draw.

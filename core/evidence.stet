@@ -80,9 +80,10 @@ fn Evidence.carry_on(
 
   var extended = @and_also(fact)
   for at, total in @totals {
-    if not total.substituting(extended.observed).agrees(prior, new_means) {
-      extended.totals[at].least_size = total.substituting(@observed).size(prior, means)
-    }
+    left = total.substituting(extended.observed)
+    if left.agrees(prior, new_means) { continue }
+    size = min(total.substituting(@observed).size(prior, means), left.size_for_miss(new_means))
+    if size > total.least_size { extended.totals[at].least_size = size }
   }
 
   // Only a free fact may take a total into the room that's kept for rounding. Any other could be
