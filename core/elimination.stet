@@ -97,22 +97,23 @@ pub fn eliminate(prior: Prior, equations: [Equation], freedom: Size) -> Eliminat
 
 // A step cancels nearly all of a vague variable's row, and the rounding that's left can bury the
 // spread that it should have. But from then on it just offsets the rest of that total, so its row
-// is found from theirs. That may let another total pin a variable, so this goes round again.
+// is found from theirs. The other totals that it's in may then pin a variable too.
 fn pin_vague_rows(prior: Prior, steps: [Step], edit rows: [Row], edit pending: [Pending]) {
+  var unchecked: List<Int> = [steps.size - 1]
   for _ in 0..steps.size {
-    var is_done = true
-    for step in steps {
-      (variable, row) = pinned_row(prior, rows, step.equation) else continue
+    for at in replace(edit unchecked, []) {
+      (variable, row) = pinned_row(prior, rows, steps[at].equation) else continue
       rows[variable] = row
-      is_done = false
+      for i, step in steps {
+        if i != at and step.equation.weights[variable] != 0.0 { unchecked.push_unique(i) }
+      }
+
       for edit other in pending {
         if other.equation.weights[variable] == 0.0 { continue }
         fresh = weighted_sum(prior, rows, other.equation.weights)
         if fresh.rounding < other.row.rounding { other.row = fresh }
       }
     }
-
-    if is_done { return }
   }
 }
 
