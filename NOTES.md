@@ -2,9 +2,9 @@
 
 ## Open questions
 - A total with two unknown variables still has a tolerance of 1e-12 of their spreads. At 1e15 each,
-  a + c = 100 and a + c = 900 are both accepted, and so is a total of 0 whose small term is buried.
-  In other units, 100 there is a sum in floats that should have been 0, which has to be accepted.
-  Should such totals be refused all the same?
+  a + c = 100 and a + c = 900 are both accepted, and a + c + b = 0 can lose b's spread of 1. In other
+  units these are totals of 0, with a sum's rounding or a faint weight, which have to be accepted.
+  Should they be refused all the same?
 
 ## Rules that must always hold
 1. A variable that I observed comes back exactly as I gave it, in its average and in every draw.
@@ -15,8 +15,8 @@
 6. Averages, spreads and draws are those of the normal distribution given my evidence, whatever
    units I use and whatever order I state it in.
 7. The variables that are listed as determined are those with no freedom left, and they never vary.
-8. Totals that disagree by more than the tolerance are never both accepted, whatever I state between
-   them.
+8. Totals that disagree by more than their tolerances are never both accepted, whatever I state
+   between them.
 9. Figures that really add up, and evidence about something that's still free, are never called a
    contradiction.
 10. Later evidence never makes an accepted total's tolerance wider than its own figures warrant.
