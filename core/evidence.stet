@@ -43,6 +43,7 @@ pub fn Evidence.learn(
   prior: Prior,
   before: [Variable],
 ) -> (Evidence, List<Variable>) fails Unsolved {
+  // A total of 0 is let through, since it looks just the same with a faint weight.
   if fact is :total(total)
       and total.value != 0.0
       and total.substituting(@observed).is_swamped(prior) {
@@ -59,7 +60,7 @@ pub fn Evidence.learn(
 
 // Evidence that only just agreed may not pass when it's solved afresh, since a new fact can shrink
 // a total's size, or change where a miss ends up. That isn't the new fact's fault. So this starts
-// from the means so far, and leaves each miss as it is. The new fact gets no slack from the
+// from the means so far, and leaves each miss as it is. The new fact gets no more slack from the
 // covariance, or else misses could pile up.
 fn Evidence.carry_on(
   self,
