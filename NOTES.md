@@ -1,25 +1,25 @@
 # Notes
 
 ## Open questions
-- A total with two unknown variables still has a tolerance of 1e-12 of their spreads. At 1e15 each,
-  a + c = 100 and a + c = 900 are both accepted, and a + c + b = 0 can lose b's spread of 1. In other
-  units these are totals of 0, with a sum's rounding or a faint weight, which have to be accepted.
-  Should they be refused all the same?
+None.
 
 ## Rules that must always hold
 1. A variable that I observed comes back exactly as I gave it, in its average and in every draw.
 2. A total that I stated holds in every draw, within the tolerance, whatever I state later.
 3. An impossible covariance is refused, with a combination whose variance really is negative.
-4. Evidence that contradicts what's known is refused, and evidence that agrees with it is accepted.
-5. Evidence that's refused changes nothing.
-6. Averages, spreads and draws are those of the normal distribution given my evidence, whatever
-   units I use and whatever order I state it in.
+4. Exact evidence that contradicts what's known is refused, and what agrees with it is accepted.
+5. Evidence, a reading or a withdrawal that's refused changes nothing.
+6. Averages, spreads and draws are those of the normal distribution given my exact evidence and
+   readings, whatever units I use and whatever order I state them in.
 7. The variables that are listed as determined are those with no freedom left, and they never vary.
 8. Totals that disagree by more than their tolerances are never both accepted, whatever I state
    between them.
 9. Figures that really add up, and evidence about something that's still free, are never called a
    contradiction.
 10. Later evidence never makes an accepted total's tolerance wider than its own figures warrant.
+11. Once a reading is withdrawn or replaced, every answer is what it would be if I had never given it.
+12. Readings never override exact evidence: rules 1 and 2 hold whatever they say.
+13. Readings are never called a contradiction, never cause one, and never make a variable determined.
 
 Rules 4 and 6 to 9 hold to the limits in README.md's Tolerances.
 
@@ -45,3 +45,7 @@ Rules 4 and 6 to 9 hold to the limits in README.md's Tolerances.
 - If calling some variables determined would break a total in the draws or distort other spreads,
   only those within 1e-13 of their starting spread are listed. So later evidence can shorten the list.
 - A seed gives the same draws whether they're made in one call or in several.
+- A reading that's given again, even unchanged, becomes the newest in the report.
+- The report gives a reading's terms as I gave them, in that order and with any zero weights.
+- Labels are compared exactly, and may be empty.
+- A margin that's NaN or infinite, even below 0, is `:not_finite`.
