@@ -7,7 +7,7 @@ import random
 import ./core/covariance { checked_factor, shows_flaw }
 import ./core/equation { Equation }
 import ./core/evidence { Evidence, Fact }
-import ./core/posterior { Unsolved }
+import ./core/posterior { Solution, Unsolved }
 import ./core/prior { Prior }
 import ./core/refusal
 import ./core/samples
@@ -26,7 +26,8 @@ pub type Model {
   pub readonly names: List<Text>,
   prior: Prior,
   evidence: Evidence,
-  variables: List<Variable>,  // The prior, given the evidence.
+  exact: Solution,  // The prior, given the evidence.
+  variables: List<Variable>,
 }
   claim @variables.size == @names.size and @prior.means.size == @names.size
   claim samples.are_distinct(@names)
@@ -54,7 +55,14 @@ pub fn Model.new(names: [Text], means: [F64], covariance: [List<F64>]) -> Model 
   if means.any(mean => not mean.is_finite()) { fail :not_finite }
 
   prior = Prior.new(means, covariance, checked_factor(names, covariance))
-  Model { names, evidence: Evidence.new(names.size), variables: prior.variables(), prior }
+  variables = prior.variables()
+  Model {
+    names,
+    prior,
+    evidence: Evidence.new(names.size),
+    exact: Solution { variables },
+    variables,
+  }
 }
 
 // Learns one variable's value. If it's refused, the model is left as it was.
@@ -231,8 +239,9 @@ fn Model.learn(edit self, fact: Fact) fails Unsolved {
   proved require if fact is :total(total) { total.is_as_stated() }
 
   if @evidence.has(fact) { return }
-  (evidence, variables) = @evidence.learn(fact, @prior, @variables)
-  @variables = variables
+  (evidence, exact) = @evidence.learn(fact, @prior, @exact.variables)
+  @variables = exact.variables
+  @exact = exact
   @evidence = evidence
 }
 

@@ -1,6 +1,6 @@
 // Everything that a model has been told.
 import ./equation { Equation }
-import ./posterior { Slack, Unsolved }
+import ./posterior { Slack, Solution, Unsolved }
 import ./prior { Prior }
 import ./variable { Variable, means_of }
 
@@ -37,12 +37,8 @@ fn Evidence.and_also(self, fact: Fact) -> Evidence fails Unsolved {
 }
 
 // Takes in a fact, and returns the variables given all the evidence. `before` has those so far.
-pub fn Evidence.learn(
-  self,
-  fact: Fact,
-  prior: Prior,
-  before: [Variable],
-) -> (Evidence, List<Variable>) fails Unsolved {
+pub fn Evidence.learn(self, fact: Fact, prior: Prior, before: [Variable]) -> (Evidence, Solution)
+    fails Unsolved {
   // A total of 0 is let through, since it looks just the same with a faint weight.
   if fact is :total(total)
       and total.value != 0.0
@@ -51,33 +47,29 @@ pub fn Evidence.learn(
   }
 
   extended = @and_also(fact)
-  variables = extended.apply(prior, :allowed) catch :inconsistent {
+  solution = extended.apply(prior, :allowed) catch :inconsistent {
     return @carry_on(fact, prior, before) catch _ { fail :inconsistent }
   }
 
-  (extended, variables)
+  (extended, solution)
 }
 
 // Evidence that only just agreed may not pass when it's solved afresh, since a new fact can shrink
 // a total's size, or change where a miss ends up. That isn't the new fact's fault. So this starts
 // from the means so far, and leaves each miss as it is. The new fact gets no more slack from the
 // covariance, or else misses could pile up.
-fn Evidence.carry_on(
-  self,
-  fact: Fact,
-  prior: Prior,
-  before: [Variable],
-) -> (Evidence, List<Variable>) fails Unsolved {
+fn Evidence.carry_on(self, fact: Fact, prior: Prior, before: [Variable]) -> (Evidence, Solution)
+    fails Unsolved {
   means = means_of(before)
   is_free = @leaves_free(fact, prior, before)
   totals = @totals.map(total => total.as_met_by(means))
   as_met = Evidence { observed: @observed, totals }.and_also(fact)
-  variables = as_met.apply(Prior { ..prior, means }, :used_up) catch unsolved {
+  solution = as_met.apply(Prior { ..prior, means }, :used_up) catch unsolved {
     // A free fact can drag a relation along. From the starting means, that slack can't pile up.
     if is_free { as_met.apply(prior, :allowed) } else { fail unsolved }
   }
 
-  new_means = means_of(variables)
+  new_means = means_of(solution.variables)
 
   var extended = @and_also(fact)
   for at, total in @totals {
@@ -91,7 +83,7 @@ fn Evidence.carry_on(
   // chosen to use that room up.
   for total in extended.totals {
     left = total.substituting(extended.observed)
-    if not (left.holds(prior, new_means) and left.is_steady(prior, variables)) {
+    if not (left.holds(prior, new_means) and left.is_steady(prior, solution.variables)) {
       fail :inconsistent
     }
 
@@ -99,7 +91,7 @@ fn Evidence.carry_on(
     if is_worse and not is_free and not left.agrees(prior, new_means) { fail :inconsistent }
   }
 
-  (extended, variables)
+  (extended, solution)
 }
 
 // What the fact is about still varies.
@@ -111,21 +103,25 @@ fn Evidence.leaves_free(self, fact: Fact, prior: Prior, variables: [Variable]) -
 }
 
 // Returns the variables given this evidence.
-fn Evidence.apply(self, prior: Prior, slack: Slack) -> List<Variable> fails Unsolved {
+fn Evidence.apply(self, prior: Prior, slack: Slack) -> Solution fails Unsolved {
   require @observed.size == prior.means.size
 
-  claim if succeeds { @is_kept_by(result) and @has_totals_met_by(result, prior) }
+  claim if succeeds {
+    @is_kept_by(result.variables) and @has_totals_met_by(result.variables, prior)
+  }
 
-  var variables = posterior.condition(prior, @equations(), slack)
-  spec solved = variables
+  var solution = posterior.condition(prior, @equations(), slack)
+  spec solved = solution.variables
 
   // The totals are met here, and the loop below only touches variables that have no weight in them.
   prove every total in @totals { total.substituting(@observed).is_met_by(prior, solved) }
   for at, observed in @observed {
-    if observed is some(value) { variables[at] = Variable { mean: value, loadings: none } }
+    if observed is some(value) {
+      solution.variables[at] = Variable { mean: value, loadings: none }
+    }
   }
 
-  variables
+  solution
 }
 
 fn Evidence.equations(self) -> List<Equation> {

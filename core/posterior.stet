@@ -17,11 +17,13 @@ const doubt_limit = 5.0
 // Whether a relation that only the covariance implies may be missed, to meet the equations.
 pub type Slack = allowed | used_up
 
-pub fn condition(prior: Prior, equations: [Equation], slack: Slack) -> List<Variable>
-    fails Unsolved {
-  claim if succeeds { result.size == prior.means.size }
+// The variables, and the steps that gave them their loadings.
+pub data Solution { variables: List<Variable>, steps: List<Step> = [] }
+
+pub fn condition(prior: Prior, equations: [Equation], slack: Slack) -> Solution fails Unsolved {
+  claim if succeeds { result.variables.size == prior.means.size }
   claim if succeeds {
-    every equation in equations { equation.is_met_by(prior, result) }
+    every equation in equations { equation.is_met_by(prior, result.variables) }
   }
 
   found = eliminate(prior, equations, prior.factor.rank())
@@ -36,16 +38,18 @@ pub fn condition(prior: Prior, equations: [Equation], slack: Slack) -> List<Vari
 
   if equations.any(equation => not equation.agrees(prior, means)) { fail :inconsistent }
 
-  settled = settle(prior, equations, found, means)
+  (settled, steps) = settle(prior, equations, found, means)
   prove identical(means_of(settled), means)
   if not has_finite_spreads(settled) { fail :beyond_precision }
-  if keeps_spreads(found, settled) and are_steady(equations, prior, settled) { return settled }
+  if keeps_spreads(found, settled) and are_steady(equations, prior, settled) {
+    return Solution { variables: settled, steps }
+  }
 
   unsettled = leave_free(prior, found, means)
   prove identical(means_of(unsettled), means)
   if not has_finite_spreads(unsettled) { fail :beyond_precision }
   if not are_steady(equations, prior, unsettled) { fail :beyond_precision }
-  unsettled
+  Solution { variables: unsettled, steps: found.steps }
 }
 
 fn has_finite_spreads(variables: [Variable]) -> Bool {
@@ -95,26 +99,33 @@ fn allowed_move(source: Source, wanted: F64, so_far: F64, limit: F64) -> F64 {
 // Decides which variables are determined. Such a variable's row still has some error in it, which
 // the other rows in its totals offset. Dropping just that row would break those totals, so the rows
 // are found again with the variable held still, which mustn't use up any more freedom.
-fn settle(prior: Prior, equations: [Equation], found: Elimination, means: [F64]) -> List<Variable> {
+fn settle(
+  prior: Prior,
+  equations: [Equation],
+  found: Elimination,
+  means: [F64],
+) -> (List<Variable>, List<Step>) {
   freedom_used = found.steps.count(step => step.source is :freedom)
-  var rows = found.rows, extended = copy equations, free = List.filled_by(means.size, i => i)
+  var latest = copy found, extended = copy equations, free = List.filled_by(means.size, i => i)
   loop {
     decreases free.size
 
-    still_free = free.filter(i => not is_determined(rows[i], prior.resolution(i)))
+    still_free = free.filter(i => not is_determined(latest.rows[i], prior.resolution(i)))
     if still_free.size == free.size { break }
     for i in free {
       if not still_free.has(i) { extended.push(Equation.fixing(means.size, i, means[i])) }
     }
 
     free = still_free
-    rows = eliminate(prior, extended, freedom_used).rows
+    latest = eliminate(prior, extended, freedom_used)
   }
 
-  List.filled_by(means.size, i => Variable {
+  variables = List.filled_by(means.size, i => Variable {
     mean: means[i],
-    loadings: if free.has(i) { rows[i].loadings } else { none },
+    loadings: if free.has(i) { latest.rows[i].loadings } else { none },
   })
+
+  (variables, take latest.steps)
 }
 
 // Faint evidence magnifies a row's error, so the error alone could freeze a variable that's free.
