@@ -7,6 +7,7 @@ import random
 import ./core/covariance { checked_factor, shows_flaw }
 import ./core/equation { Equation }
 import ./core/evidence { Evidence, Fact }
+import ./core/fit { Fit }
 import ./core/posterior { Solution, Unsolved }
 import ./core/prior { Prior }
 import ./core/refusal
@@ -20,6 +21,9 @@ pub type Samples = samples.Samples
 
 // A variable's average and standard deviation, given the evidence so far.
 pub data Estimate { name: Text, mean: F64, spread: F64 }
+
+// The same for a sum.
+pub data SumEstimate { mean: F64, spread: F64 }
 
 // A joint normal distribution, and what has been learned about it.
 pub type Model {
@@ -140,6 +144,20 @@ pub fn Model.estimates(self) -> List<Estimate> {
   List.filled_by(@names.size, at => {
     Estimate { name: @names[at], mean: @variables[at].mean, spread: @variables[at].spread() }
   })
+}
+
+// Returns the mean and spread of these variables' sum.
+pub fn Model.estimate_total(self, names: [Text]) -> SumEstimate fails Refusal {
+  @estimate_weighted_total(names.map(name => (copy name, 1.0)))
+}
+
+// Returns the mean and spread of the sum of some variables, each times its weight.
+pub fn Model.estimate_weighted_total(self, terms: [(Text, F64)]) -> SumEstimate fails Refusal {
+  weights = @weights_of(terms)
+  mean = math.exact_dot(weights, means_of(@variables))
+  spread = Fit.new(@prior, @exact).spread(weights)
+  if not (mean.is_finite() and spread.is_finite()) { fail :beyond_precision }
+  SumEstimate { mean, spread }
 }
 
 // Returns the variables that have no freedom left, in the order of the names.

@@ -146,11 +146,7 @@ fn unit_for(spread: F64) -> F64 {
 fn starting_rows(prior: Prior) -> List<Row> {
   List.filled_by(prior.spreads.size, i => Row {
     loadings: prior.factor.loadings[i],
-    doubts: prior.factor.dependent.map(each => if each.variable == i {
-      prior.doubt(each)
-    } else {
-      0.0
-    }),
+    doubts: prior.doubts(i),
     rounding: rounding_share * prior.spreads[i],
   })
 }

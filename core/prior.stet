@@ -22,8 +22,13 @@ pub fn Prior.resolution(self, variable: Int) -> F64 {
 
 // Returns a bound on the spread that a dependent variable may have of its own. That's what the
 // factor left out, and what one rounding of its variance could hide, with a margin.
-pub fn Prior.doubt(self, dependent: Dependent) -> F64 {
+fn Prior.doubt(self, dependent: Dependent) -> F64 {
   2.0 * (dependent.leftover.abs() + F64.epsilon()).sqrt() * @spreads[dependent.variable]
+}
+
+// Returns a variable's share in each dependent variable's doubt.
+pub fn Prior.doubts(self, variable: Int) -> List<F64> {
+  @factor.dependent.map(each => if each.variable == variable { @doubt(each) } else { 0.0 })
 }
 
 pub fn Prior.variables(self) -> List<Variable> {

@@ -22,6 +22,13 @@ fn expect_agreement(world: World, model: Model, exact: Exact) {
   }
 }
 
+fn expect_sum_agrees(world: World, model: Model, exact: Exact, weights: [Int]) {
+  sum = model.estimate_weighted_total(world.terms(weights))
+  size = math.sum(List.filled_by(weights.size, i => F64(weights[i].abs()) * world.spread(i)))
+  expect sum.mean.is_near(exact.mean_of(weights), 1e-8 * size + 1e-11)
+  expect sum.spread.is_near(exact.spread_of(weights), 1e-8 * size)
+}
+
 fn expect_draws_obey(world: World, model: Model, told: [Statement], edit rng: Rng) {
   rows = model.draw(edit rng, 3).rows
   for statement in told {
@@ -59,6 +66,7 @@ fn compare(seed: Int, size: Size, decades: Size) {
   var told = List<Statement>()
   for _ in 0..size + 4 {
     statement = world.true_statement(edit rng, told)
+    expect_sum_agrees(world, model, exact, statement.weights)
     if exact.knows_total(statement.weights) {
       error = (1e-4 * world.size_of(statement, model, told)).to_int() else panic("it's too large")
       expect_contradiction(world, model, statement, error + 1)

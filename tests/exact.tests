@@ -27,6 +27,12 @@ pub fn Exact.mean(self, i: Int) -> F64 { @to_float(@means[i]) }
 pub fn Exact.covariance(self, i: Int, j: Int) -> F64 { @to_float(@covariances[i][j]) }
 pub fn Exact.is_determined(self, i: Int) -> Bool { @covariances[i][i].is_zero() }
 
+pub fn Exact.mean_of(self, weights: [Int]) -> F64 { @to_float(weighted(@means, weights)) }
+
+pub fn Exact.spread_of(self, weights: [Int]) -> F64 {
+  @to_float(weighted(@covariances.map(row => weighted(row, weights)), weights)).sqrt()
+}
+
 pub fn Exact.knows_total(self, weights: [Int]) -> Bool {
   weighted(@covariances.map(row => weighted(row, weights)), weights).is_zero()
 }

@@ -19,6 +19,11 @@ pub fn from_loadings(means: [F64], loadings: [List<F64>]) -> Model {
   Model.new(names(means.size), means, covariance)
 }
 
+// a is 100 ± 4 and b is 50 ± 5, with a correlation of 0.6.
+pub fn correlated_pair() -> Model {
+  Model.new(names(2), [100.0, 50.0], [[16.0, 12.0], [12.0, 25.0]])
+}
+
 pub fn names(count: Size) -> List<Text> {
   List.filled_by(count, i => if i < 26 { "{Char(u8(97 + i))}" } else { "x{i}" })
 }

@@ -95,15 +95,19 @@ pub fn World.figure(self, statement: Statement) -> F64 {
   if @observation(statement) is some((_, value)) { value } else { F64(statement.total) }
 }
 
+// The terms that the package is given for a weighted sum.
+pub fn World.terms(self, weights: [Int]) -> List<(Text, F64)> {
+  labels = names(weights.size)
+  List.filled_by(labels.size, i => (copy labels[i], F64(weights[i]) / @units[i]))
+}
+
 // States a total that's off by `miss`.
 pub fn World.tell(self, edit model: Model, statement: Statement, miss: F64 = 0.0) {
   labels = names(@means.size)
   if @observation(statement) is some((i, value)) {
     model.observe(labels[i], value + miss / F64(statement.weights[i]) * @units[i])
   } else {
-    terms =
-      List.filled_by(labels.size, i => (copy labels[i], F64(statement.weights[i]) / @units[i]))
-    model.observe_weighted_total(terms, F64(statement.total) + miss)
+    model.observe_weighted_total(@terms(statement.weights), F64(statement.total) + miss)
   }
 }
 

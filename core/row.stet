@@ -1,0 +1,89 @@
+// A quantity as a weighted sum of a tableau's columns.
+import ./elimination { rounding_share }
+
+// Each entry has its own bound on its rounding error, so that a small one can be told from rounding
+// beside a huge one. An entry that cancels to within its error is taken to be exactly 0. Otherwise
+// an unknown variable's rounding would pass for a spread, or for news about something else.
+pub data Row { entries: List<F64>, errors: List<F64> } where errors.size == entries.size
+
+pub fn Row.of(take entries: List<F64>) -> Row {
+  Row { errors: entries.map(entry => rounding_share * entry.abs()), entries }
+}
+
+pub fn Row.zero(width: Size) -> Row { Row.of(List.filled(width, 0.0)) }
+
+pub fn weighted_sum(rows: [Row], weights: [F64], width: Size) -> Row {
+  var sum = Row.zero(width)
+  for i, weight in weights {
+    if weight != 0.0 { sum.add_scaled(weight, 0.0, rows[i]) }
+  }
+
+  sum
+}
+
+pub fn Row.divided_by(self, unit: F64) -> Row {
+  Row {
+    entries: @entries.map(entry => entry / unit),
+    errors: @errors.map(error => error / unit.abs()),
+  }
+}
+
+// Returns the row with just these columns, in this order.
+pub fn Row.at(self, columns: [Int]) -> Row {
+  Row { entries: columns.map(at => @entries[at]), errors: columns.map(at => @errors[at]) }
+}
+
+// Returns which of these columns has the largest entry, and its magnitude, unless they're all 0.
+pub fn Row.largest_in(self, columns: [Int]) -> (Int, F64)? {
+  var best = 0, largest = 0.0
+  for at in columns {
+    if @entries[at].abs() > largest { (best, largest) = (at, @entries[at].abs()) }
+  }
+
+  if largest > 0.0 { (best, largest) } else { none }
+}
+
+// Returns what a column stands for, once this row has taken its place.
+pub fn Row.solved_for(self, column: Int) -> Row {
+  pivot = @entries[column]
+  error_share = @errors[column] / pivot.abs()
+  var rest = copy self
+  rest.entries[column] = -1.0
+  rest.errors[column] = 0.0
+  for at in 0..rest.entries.size {
+    rest.errors[at] = max(rest.errors[at], error_share * rest.entries[at].abs())
+  }
+
+  rest.divided_by(-pivot)
+}
+
+pub fn Row.substitute(edit self, column: Int, meaning: Row) {
+  scale = @entries[column]
+  if scale == 0.0 { return }
+  scale_error = @errors[column]
+  @clear(column)
+  @add_scaled(scale, scale_error, meaning)
+}
+
+pub fn Row.clear(edit self, column: Int) {
+  @entries[column] = 0.0
+  @errors[column] = 0.0
+}
+
+simd fn Row.add_scaled(edit self, scale: F64, scale_error: F64, other: Row) {
+  require other.entries.size == @entries.size
+
+  for at in 0..@entries.size {
+    entry = @entries[at] + scale * other.entries[at]
+    added_error = max(scale.abs() * other.errors[at], scale_error * other.entries[at].abs())
+    error = max(@errors[at], added_error)
+    is_lost = entry.abs() < error
+    @entries[at] = if is_lost { 0.0 } else { entry }
+    @errors[at] = if is_lost { 0.0 } else { error }
+  }
+}
+
+expect weighted_sum([Row.of([1e15, 1.0]), Row.of([3e15, 0.0])], [0.3, -0.1], 2).entries
+  == [0.0, 0.3]
+
+expect Row.of([2.0, -4.0]).solved_for(1).entries == [0.5, -0.25]
