@@ -1,4 +1,4 @@
-// Draws named, correlated normal variables, given observed values and known totals.
+// Draws named, correlated normal variables, given observed values, known totals and readings.
 
 pub module
 
@@ -10,9 +10,11 @@ import ./core/evidence { Evidence, Fact }
 import ./core/fit { Fit }
 import ./core/posterior { Solution, Unsolved }
 import ./core/prior { Prior }
+import ./core/reading { Reading }
 import ./core/refusal
 import ./core/samples
 import ./core/variable { Variable, means_of }
+import ./core/weighing { Weighed, weigh }
 
 pub type Refusal = refusal.Refusal
 pub type Combination = refusal.Combination
@@ -30,19 +32,25 @@ pub type Model {
   pub readonly names: List<Text>,
   prior: Prior,
   evidence: Evidence,
-  exact: Solution,  // The prior, given the evidence.
-  variables: List<Variable>,
+  exact: Solution,               // The prior, given the evidence.
+  readings: List<Reading> = [],  // Oldest first.
+  current: Weighed,              // The prior, given the evidence and the readings.
 }
-  claim @variables.size == @names.size and @prior.means.size == @names.size
+  claim @current.variables.size == @names.size and @prior.means.size == @names.size
   claim samples.are_distinct(@names)
-  claim @evidence.is_kept_by(@variables)
-  claim @evidence.has_totals_met_by(@variables, @prior)
+  claim @evidence.is_kept_by(@current.variables)
+  claim @evidence.has_totals_met_by(@exact.variables, @prior)
   // An observation or a total is never changed or forgotten.
   claim every method { @evidence.has_observations_of((old self).evidence) }
   claim every method { @evidence.has_totals_of((old self).evidence) }
   // No total's tolerance is widened, except by its own figures.
   claim every method {
-    @evidence.keeps_tolerances_of((old self).evidence, @prior, (old self).variables, @variables)
+    @evidence.keeps_tolerances_of(
+      (old self).evidence,
+      @prior,
+      (old self).exact.variables,
+      @exact.variables,
+    )
   }
   claim every method { identical(@prior, (old self).prior) }
 
@@ -65,7 +73,7 @@ pub fn Model.new(names: [Text], means: [F64], covariance: [List<F64>]) -> Model 
     prior,
     evidence: Evidence.new(names.size),
     exact: Solution { variables },
-    variables,
+    current: Weighed { variables },
   }
 }
 
@@ -85,7 +93,7 @@ pub fn Model.observe(edit self, name: Str, value: F64) fails Refusal {
   if not value.is_finite() { fail :not_finite }
 
   @learn(:observed(at, value)) catch unsolved {
-    fail refusal_for(unsolved, Conflict { stated: value, implied: @variables[at].mean })
+    fail refusal_for(unsolved, Conflict { stated: value, implied: @current.variables[at].mean })
   }
 }
 
@@ -111,26 +119,54 @@ pub fn Model.observe_weighted_total(edit self, terms: [(Text, F64)], total: F64)
   if not total.is_finite() { fail :not_finite }
 
   @learn(:total(Equation { weights, value: total })) catch unsolved {
-    implied = math.exact_dot(weights, means_of(@variables))
+    implied = math.exact_dot(weights, means_of(@current.variables))
     fail refusal_for(unsolved, Conflict { stated: total, implied })
   }
+}
+
+// Takes a reading of one variable: the value is the truth plus a normal error, whose spread is the
+// margin. If it's refused, the model is left as it was.
+pub fn Model.give_reading(edit self, label: Str, name: Str, value: F64, margin: F64) fails Refusal {
+  @give_weighted_reading(label, [(copy name, 1.0)], value, margin)
+}
+
+// The same, for a reading of these variables' sum.
+pub fn Model.give_total_reading(edit self, label: Str, names: [Text], value: F64, margin: F64)
+    fails Refusal {
+  @give_weighted_reading(label, names.map(name => (copy name, 1.0)), value, margin)
+}
+
+// The same, for a reading of the sum of some variables, each times its weight.
+pub fn Model.give_weighted_reading(
+  edit self,
+  label: Str,
+  terms: [(Text, F64)],
+  value: F64,
+  margin: F64,
+) fails Refusal {
+  weights = @weights_of(terms)
+  if not (value.is_finite() and margin.is_finite()) { fail :not_finite }
+  if margin <= 0.0 { fail :margin_not_positive }
+
+  reading = Reading { label, equation: Equation { weights, value }, margin }
+  @set_readings(@readings + [reading])
 }
 
 pub fn Model.mean(self, name: Str) -> F64 fails Refusal {
   claim if @observation(name) is some(value) { succeeds and identical(result, value) }
 
-  @variables[@position(name)].mean
+  @current.variables[@position(name)].mean
 }
 
 // Returns the standard deviation, which is exactly 0 for a determined variable.
 pub fn Model.spread(self, name: Str) -> F64 fails Refusal {
   claim if @observation(name) is not none or @determined().has(name) { succeeds and result == 0.0 }
 
-  @variables[@position(name)].spread()
+  @current.variables[@position(name)].spread()
 }
 
 pub fn Model.covariance(self, first: Str, second: Str) -> F64 fails Refusal {
-  @variables[@position(first)].covariance(@variables[@position(second)])
+  @current.variables[@position(first)].covariance(@current.variables[@position(second)])
 }
 
 // Returns every variable's mean and spread, in the order of the names.
@@ -142,7 +178,11 @@ pub fn Model.estimates(self) -> List<Estimate> {
   }
 
   List.filled_by(@names.size, at => {
-    Estimate { name: @names[at], mean: @variables[at].mean, spread: @variables[at].spread() }
+    Estimate {
+      name: @names[at],
+      mean: @current.variables[at].mean,
+      spread: @current.variables[at].spread(),
+    }
   })
 }
 
@@ -154,19 +194,24 @@ pub fn Model.estimate_total(self, names: [Text]) -> SumEstimate fails Refusal {
 // Returns the mean and spread of the sum of some variables, each times its weight.
 pub fn Model.estimate_weighted_total(self, terms: [(Text, F64)]) -> SumEstimate fails Refusal {
   weights = @weights_of(terms)
-  mean = math.exact_dot(weights, means_of(@variables))
-  spread = Fit.new(@prior, @exact).spread(weights)
+  mean = math.exact_dot(weights, means_of(@current.variables))
+  spread = if @current.fit is some(fit) {
+    fit.spread(weights)
+  } else {
+    Fit.new(@prior, @exact, []).spread(weights)
+  }
+
   if not (mean.is_finite() and spread.is_finite()) { fail :beyond_precision }
   SumEstimate { mean, spread }
 }
 
 // Returns the variables that have no freedom left, in the order of the names.
 pub fn Model.determined(self) -> List<Text> {
-  claim every at, name in @names { result.has(name) == @variables[at].is_determined() }
+  claim every at, name in @names { result.has(name) == @current.variables[at].is_determined() }
   claim every name in result { @names.has(name) }
 
   var names = List<Text>()
-  for at, variable in @variables {
+  for at, variable in @current.variables {
     if variable.is_determined() { names.push(@names[at]) }
   }
 
@@ -183,7 +228,7 @@ pub fn Model.draw(self, edit rng: random.Rng, count: Size) -> Samples {
   }
 
   claim every row in result.rows {
-    every at, variable in @variables {
+    every at, variable in @current.variables {
       if variable.is_determined() { identical(row[at], variable.mean) }
     }
   }
@@ -191,7 +236,7 @@ pub fn Model.draw(self, edit rng: random.Rng, count: Size) -> Samples {
   var shocks = List.filled(@prior.factor.rank(), 0.0), rows = List<List<F64>>()
   for _ in 0..count {
     for edit shock in shocks { shock = rng.normal() }
-    rows.push(@variables.map(variable => variable.value_at(shocks)))
+    rows.push(@current.variables.map(variable => variable.value_at(shocks)))
   }
 
   Samples { names: @names, rows }
@@ -214,7 +259,7 @@ pub spec fn Model.has_total(self, terms: [(Text, F64)], total: F64) -> Bool {
 spec fn Model.is_conflict_over(self, conflict: Conflict, terms: [(Text, F64)], total: F64) -> Bool {
   identical(conflict.stated, total) and any weights: List<F64> {
     are_weights_of(weights, terms, @names)
-      and identical(conflict.implied, math.exact_dot(weights, means_of(@variables)))
+      and identical(conflict.implied, math.exact_dot(weights, means_of(@current.variables)))
   }
 }
 
@@ -258,9 +303,14 @@ fn Model.learn(edit self, fact: Fact) fails Unsolved {
 
   if @evidence.has(fact) { return }
   (evidence, exact) = @evidence.learn(fact, @prior, @exact.variables)
-  @variables = exact.variables
+  @current = weigh(@prior, evidence, exact, @readings) else fail :beyond_precision
   @exact = exact
   @evidence = evidence
+}
+
+fn Model.set_readings(edit self, take readings: List<Reading>) fails Refusal {
+  @current = weigh(@prior, @evidence, @exact, readings) else fail :beyond_precision
+  @readings = readings
 }
 
 fn refusal_for(unsolved: Unsolved, conflict: Conflict) -> Refusal {

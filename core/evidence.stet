@@ -133,6 +133,22 @@ fn Evidence.equations(self) -> List<Equation> {
   equations + @totals.map(total => total.substituting(@observed))
 }
 
+// Each total is still met once readings have moved the variables from `exact`. If they shrink its
+// tolerance, it keeps the one that it had, which a slight miss may need.
+pub fn Evidence.has_totals_left_by(
+  self,
+  moved: [Variable],
+  exact: [Variable],
+  prior: Prior,
+) -> Bool {
+  exact_means = means_of(exact)
+  @totals.all(total => {
+    left = total.substituting(@observed)
+    kept = Equation { ..left, least_size: left.size(prior, exact_means) }
+    kept.holds(prior, means_of(moved)) and kept.is_steady(prior, moved)
+  })
+}
+
 // Each observed variable has exactly its observed value, and no freedom.
 pub spec fn Evidence.is_kept_by(self, variables: [Variable]) -> Bool {
   variables.size == @observed.size and every at, observed in @observed {

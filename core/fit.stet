@@ -1,24 +1,71 @@
-// The distribution of a tableau's free columns. Each shock is a standard normal, so this is a least
-// squares problem. The tableau has made it well conditioned, however far apart the spreads are.
+// The distribution of a tableau's free columns. Each shock is a standard normal, and so is each
+// reading's error in margins, so this is a least squares problem. The tableau has made it well
+// conditioned, however far apart the spreads and margins are.
 import math
 import ./posterior { Solution }
 import ./prior { Prior }
+import ./reading { Reading }
 import ./row { Row, weighted_sum }
 import ./tableau { Tableau }
+import ./variable { Variable, means_of }
 import ./vector
 
+// The first pass finds the means, and the others take out its rounding error.
+const pass_count = 3
+
 pub type Fit {
+  pub readonly has_news: Bool,  // Some reading is of a sum that isn't fixed.
   variables: List<Row>,
+  means: List<F64>,
+  rows: List<List<F64>>,  // One for each reading, and then one for each shock.
+  residuals: List<F64>,   // What each row lacks, in these means.
   root: List<List<F64>>,  // The lower Cholesky factor of the columns' inverse covariance.
 }
 
-pub fn Fit.new(prior: Prior, exact: Solution) -> Fit {
-  tableau = Tableau.new(prior, exact)
-  rows = tableau.shocks.map(row => row.at(tableau.open).entries)
-  Fit {
-    variables: tableau.variables.map(row => row.at(tableau.open)),
-    root: root_of_products(rows, tableau.open.size),
+pub fn Fit.new(prior: Prior, exact: Solution, readings: [Reading]) -> Fit {
+  tableau = Tableau.new(prior, exact, readings)
+  columns = tableau.free_columns()
+  rows = tableau.readings.map(row => row.entries_at(columns))
+    + tableau.shocks.map(row => row.entries_at(columns))
+  var fit = Fit {
+    has_news: rows[..readings.size].any(row => row.any(entry => entry != 0.0)),
+    variables: tableau.variables.map(row => row.at(columns)),
+    means: means_of(exact.variables),
+    residuals: List.filled(rows.size, 0.0),
+    root: root_of_products(rows, columns.size),
+    rows,
   }
+
+  for _ in 0..pass_count {
+    for at, reading in readings { fit.residuals[at] = reading.residual(fit.means) }
+    if not fit.has_news { break }
+    fit.move_to_best()
+    tableau.restore_equations(edit fit.means)
+  }
+
+  fit
+}
+
+// Moves the columns to where the residuals' sum of squares is least.
+fn Fit.move_to_best(edit self) {
+  move = solve_upper(@root, solve_lower(@root, @combined_rows(@residuals)))
+  for i, row in @variables { @means[i] += math.dot(row.entries, move) }
+  for at, row in @rows { @residuals[at] -= math.dot(row, move) }
+}
+
+fn Fit.combined_rows(self, weights: [F64]) -> List<F64> {
+  var sum = List.filled(@root.size, 0.0)
+  for at, row in @rows { vector.add_scaled(edit sum, weights[at], row) }
+  sum
+}
+
+pub fn Fit.is_finite(self) -> Bool { vector.length(@residuals).is_finite() }
+
+// Returns a variable that isn't determined. The shocks that are used up have loadings of 0.
+pub fn Fit.variable(self, i: Int, shock_count: Size) -> Variable {
+  var loadings = @loadings(@variables[i].entries)
+  loadings.grow_to(shock_count, 0.0)
+  Variable { mean: @means[i], loadings }
 }
 
 // Returns the spread of a weighted sum of the variables.
@@ -58,4 +105,16 @@ fn solve_lower(triangle: [List<F64>], values: [F64]) -> List<F64> {
   solved
 }
 
+// Solves with the triangle's transpose.
+fn solve_upper(triangle: [List<F64>], values: [F64]) -> List<F64> {
+  var solved = copy values
+  for at, line in reverse triangle {
+    solved[at] /= line[at]
+    vector.add_scaled(edit solved[..at], -solved[at], line[..at])
+  }
+
+  solved
+}
+
+expect solve_upper([[2.0], [1.0, 3.0]], [4.0, 6.0]) == [1.0, 2.0]
 expect root_of_products([[2.0, 1.0], [0.0, 3.0]], 2) == [[2.0], [1.0, 3.0]]

@@ -11,6 +11,7 @@ pub type Refusal =
   | repeated_name(Text)
   | wrong_size
   | not_finite
+  | margin_not_positive
   | not_symmetric(Text, Text)
   | impossible(Combination)
   | contradiction(Conflict)
@@ -23,6 +24,7 @@ Refusal is Shown {
       :repeated_name(name) => "{name} is named twice"
       :wrong_size => "each name needs one mean, and one row and one column of the covariance"
       :not_finite => "a number is infinite or NaN"
+      :margin_not_positive => "a reading's margin has to be above 0"
       :not_symmetric(first, second) => "{first} and {second} have two different covariances"
       :impossible(combination) => {
         sum = combination.terms.map(((name, weight)) => "{weight} * {name}").join(" + ")

@@ -5,6 +5,7 @@ test message {
   :repeated_name("a")      => "a is named twice"
   :wrong_size              => "each name needs one mean, and one row and one column of the covariance"
   :not_finite              => "a number is infinite or NaN"
+  :margin_not_positive     => "a reading's margin has to be above 0"
   :not_symmetric("a", "b") => "a and b have two different covariances"
   :beyond_precision        => "the numbers are too extreme to work with in 64-bit floats"
 }

@@ -30,8 +30,10 @@ pub fn Row.divided_by(self, unit: F64) -> Row {
 
 // Returns the row with just these columns, in this order.
 pub fn Row.at(self, columns: [Int]) -> Row {
-  Row { entries: columns.map(at => @entries[at]), errors: columns.map(at => @errors[at]) }
+  Row { entries: @entries_at(columns), errors: columns.map(at => @errors[at]) }
 }
+
+pub fn Row.entries_at(self, columns: [Int]) -> List<F64> { columns.map(at => @entries[at]) }
 
 // Returns which of these columns has the largest entry, and its magnitude, unless they're all 0.
 pub fn Row.largest_in(self, columns: [Int]) -> (Int, F64)? {
