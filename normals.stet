@@ -27,6 +27,18 @@ pub data Estimate { name: Text, mean: F64, spread: F64 }
 // The same for a sum.
 pub data SumEstimate { mean: F64, spread: F64 }
 
+// A reading as it was given, and how it fits.
+pub data ReportLine {
+  label: Text,
+  terms: List<(Text, F64)>,
+  value: F64,
+  margin: F64,
+  mean: F64,  // The mean and spread are its sum's, given everything.
+  spread: F64,
+  // This is (value - m) / sqrt(s² + margin²), where its sum is m ± s given everything else.
+  surprise: F64,
+}
+
 // A joint normal distribution, and what has been learned about it.
 pub type Model {
   pub readonly names: List<Text>,
@@ -148,7 +160,7 @@ pub fn Model.give_weighted_reading(
   if not (value.is_finite() and margin.is_finite()) { fail :not_finite }
   if margin <= 0.0 { fail :margin_not_positive }
 
-  reading = Reading { label, equation: Equation { weights, value }, margin }
+  reading = Reading { label, terms, equation: Equation { weights, value }, margin }
   @set_readings(@readings + [reading])
 }
 
@@ -203,6 +215,24 @@ pub fn Model.estimate_weighted_total(self, terms: [(Text, F64)]) -> SumEstimate 
 
   if not (mean.is_finite() and spread.is_finite()) { fail :beyond_precision }
   SumEstimate { mean, spread }
+}
+
+// Returns the readings in force, oldest first.
+pub fn Model.report(self) -> List<ReportLine> {
+  fit = @current.fit else return []
+  means = means_of(@current.variables)
+  List.filled_by(@readings.size, at => {
+    Reading { label, terms, equation, margin } = @readings[at]
+    ReportLine {
+      label,
+      terms,
+      value: equation.value,
+      margin,
+      mean: math.exact_dot(equation.weights, means),
+      spread: fit.spread(equation.weights),
+      surprise: fit.surprise(at),
+    }
+  })
 }
 
 // Returns the variables that have no freedom left, in the order of the names.

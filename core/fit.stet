@@ -18,6 +18,7 @@ pub type Fit {
   variables: List<Row>,
   means: List<F64>,
   rows: List<List<F64>>,  // One for each reading, and then one for each shock.
+  taken_by: List<Int>,    // The reading that each of the first columns stands for.
   residuals: List<F64>,   // What each row lacks, in these means.
   root: List<List<F64>>,  // The lower Cholesky factor of the columns' inverse covariance.
 }
@@ -31,6 +32,7 @@ pub fn Fit.new(prior: Prior, exact: Solution, readings: [Reading]) -> Fit {
     has_news: rows[..readings.size].any(row => row.any(entry => entry != 0.0)),
     variables: tableau.variables.map(row => row.at(columns)),
     means: means_of(exact.variables),
+    taken_by: tableau.taken.map(each => each.reading),
     residuals: List.filled(rows.size, 0.0),
     root: root_of_products(rows, columns.size),
     rows,
@@ -71,6 +73,27 @@ pub fn Fit.variable(self, i: Int, shock_count: Size) -> Variable {
 // Returns the spread of a weighted sum of the variables.
 pub fn Fit.spread(self, weights: [F64]) -> F64 {
   vector.length(@loadings(weighted_sum(@variables, weights, @root.size).entries))
+}
+
+// Returns how far a reading is from what everything else says of its sum, in spreads of that gap.
+// That's the same as its residual, in spreads of that residual.
+pub fn Fit.surprise(self, reading: Int) -> F64 {
+  column =
+    @taken_by.find(reading) else return @residuals[reading] / @residual_spread(@rows[reading])
+
+  // A reading with a column of its own may be met so closely that its residual is all rounding. But
+  // it's balanced by the residuals of the other rows in that column, so they stand in for it.
+  var others = @rows.map(row => -row[column])
+  others[reading] = 0.0
+  length = vector.length(others)
+  weights = others.map(entry => entry / length)
+  math.dot(weights, @residuals) / @residual_spread(@combined_rows(weights))
+}
+
+// Each row's error has a variance of 1, and the fit takes up part of that.
+fn Fit.residual_spread(self, row: [F64]) -> F64 {
+  loadings = @loadings(row)
+  (1.0 - math.dot(loadings, loadings)).sqrt()
 }
 
 // Turns a weighted sum of the columns into one of independent standard normal shocks.

@@ -24,6 +24,13 @@ pub fn correlated_pair() -> Model {
   Model.new(names(2), [100.0, 50.0], [[16.0, 12.0], [12.0, 25.0]])
 }
 
+// The same, after "flash" has read a as 110.
+pub fn with_flash() -> Model {
+  var model = correlated_pair()
+  model.give_reading("flash", "a", 110.0, 3.0)
+  model
+}
+
 pub fn names(count: Size) -> List<Text> {
   List.filled_by(count, i => if i < 26 { "{Char(u8(97 + i))}" } else { "x{i}" })
 }
@@ -47,4 +54,10 @@ pub fn expect_rounded(model: Model, name: Str, mean: F64, spread: F64, places: I
 
 pub fn expect_places(found: F64, expected: F64, places: Int = 4) {
   expect found.is_near(expected, F64.from_decimal(5, -places - 1))
+}
+
+pub fn expect_surprises(model: Model, surprises: [F64], places: Int = 4) {
+  report = model.report()
+  expect report.size == surprises.size
+  for at, line in report { expect_places(line.surprise, surprises[at], places) }
 }

@@ -1,16 +1,9 @@
 // Giving readings, with and without exact evidence.
 import math
-import normals { Model }
 import random
 import ./helpers {
-  correlated_pair, expect_estimate, expect_places, expect_rounded, independent, independent_around,
-  names,
-}
-
-fn with_flash() -> Model {
-  var model = correlated_pair()
-  model.give_reading("flash", "a", 110.0, 3.0)
-  model
+  expect_surprises, with_flash, correlated_pair, expect_estimate, expect_places, expect_rounded,
+  independent, independent_around, names,
 }
 
 test "a reading moves its variable part of the way, and those that are correlated with it" {
@@ -40,15 +33,18 @@ test "readings with different labels each count, whatever the labels are" {
   var model = with_flash()
   model.give_reading(each("survey", "a", "", "Flash"), "a", 110.0, 3.0)
   expect_rounded(model, "a", 107.8049, 1.8741)
+  expect_surprises(model, [0.9370, 0.9370])
 }
 
 test "an observation overrides a reading, and a reading of what's fixed changes no estimate" {
   var model = with_flash(), rng = random.new(1)
   model.observe("a", 101.0)
   expect_estimate(model, "b", 50.75, 4.0)
+  expect_surprises(model, [3.0], 12)
   before = model.estimates()
   model.give_reading("wild", "a", 1e6, 0.001)
   expect model.estimates() == before
+  expect_surprises(model, [3.0, 999_899_000.0], 0)
   expect model.mean("a") == 101.0
   expect model.draw(edit rng, 100).column("a").all(value => value == 101.0)
 }
@@ -66,6 +62,7 @@ test "a total holds whether it comes before or after the readings of its terms" 
   }
 
   for name in names(3) { expect_rounded(model, name, 33.3333, 0.2448) }
+  expect_surprises(model, [-1.9228; 3])
   expect model.determined().is_empty()
   expect model.draw(edit rng, 100).rows.all(row => math.exact_sum(row).is_near(100.0, 3e-11))
   expect model.observe_total(names(3), 99.0) fails :contradiction(_)
@@ -81,7 +78,7 @@ test "a reading is refused for its numbers and terms, and changes nothing" {
   expect_rounded(model, "a", 100.4938, 3.9752)
   expect_rounded(model, "b", 48.3951, 4.7868)
 
-  before = model.estimates()
+  before = (model.estimates(), model.report())
   for margin in [0.0, -0.0, -1.0] {
     expect model.give_weighted_reading("gap", gap, 60.0, margin) fails :margin_not_positive
   }
@@ -95,5 +92,5 @@ test "a reading is refused for its numbers and terms, and changes nothing" {
   expect model.give_reading("gap", "z", 60.0, 8.0) fails :unknown_name("z")
   expect model.give_total_reading("gap", ["a", "a"], 60.0, 8.0) fails :repeated_name("a")
   expect model.give_reading("gap", "a", 1e300, 1e-300) fails :beyond_precision
-  expect model.estimates() == before
+  expect (model.estimates(), model.report()) == before
 }
