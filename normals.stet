@@ -137,7 +137,8 @@ pub fn Model.observe_weighted_total(edit self, terms: [(Text, F64)], total: F64)
 }
 
 // Takes a reading of one variable: the value is the truth plus a normal error, whose spread is the
-// margin. If it's refused, the model is left as it was.
+// margin. It replaces any reading that has this label. If it's refused, the model is left as it
+// was.
 pub fn Model.give_reading(edit self, label: Str, name: Str, value: F64, margin: F64) fails Refusal {
   @give_weighted_reading(label, [(copy name, 1.0)], value, margin)
 }
@@ -161,7 +162,14 @@ pub fn Model.give_weighted_reading(
   if margin <= 0.0 { fail :margin_not_positive }
 
   reading = Reading { label, terms, equation: Equation { weights, value }, margin }
-  @set_readings(@readings + [reading])
+  @set_readings(@readings_except(label) + [reading])
+}
+
+// Takes a reading back, as if it had never been given. If that's refused, the model is left as it
+// was.
+pub fn Model.withdraw_reading(edit self, label: Str) fails Refusal {
+  if not @readings.any(reading => reading.label == label) { fail :unknown_label(label) }
+  @set_readings(@readings_except(label))
 }
 
 pub fn Model.mean(self, name: Str) -> F64 fails Refusal {
@@ -336,6 +344,10 @@ fn Model.learn(edit self, fact: Fact) fails Unsolved {
   @current = weigh(@prior, evidence, exact, @readings) else fail :beyond_precision
   @exact = exact
   @evidence = evidence
+}
+
+fn Model.readings_except(self, label: Str) -> List<Reading> {
+  @readings.filter(reading => reading.label != label)
 }
 
 fn Model.set_readings(edit self, take readings: List<Reading>) fails Refusal {

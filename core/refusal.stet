@@ -8,6 +8,7 @@ pub data Conflict { stated: F64, implied: F64 }
 
 pub type Refusal =
   | unknown_name(Text)
+  | unknown_label(Text)
   | repeated_name(Text)
   | wrong_size
   | not_finite
@@ -21,6 +22,7 @@ Refusal is Shown {
   fn text(self) -> Text {
     match self {
       :unknown_name(name) => "no variable is named {name}"
+      :unknown_label(label) => "no reading is labeled {label}"
       :repeated_name(name) => "{name} is named twice"
       :wrong_size => "each name needs one mean, and one row and one column of the covariance"
       :not_finite => "a number is infinite or NaN"

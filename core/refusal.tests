@@ -2,6 +2,7 @@ fn message(refusal: Refusal) -> Text { "{refusal}" }
 
 test message {
   :unknown_name("z")       => "no variable is named z"
+  :unknown_label("z")      => "no reading is labeled z"
   :repeated_name("a")      => "a is named twice"
   :wrong_size              => "each name needs one mean, and one row and one column of the covariance"
   :not_finite              => "a number is infinite or NaN"

@@ -47,6 +47,11 @@ test "an observation overrides a reading, and a reading of what's fixed changes 
   expect_surprises(model, [3.0, 999_899_000.0], 0)
   expect model.mean("a") == 101.0
   expect model.draw(edit rng, 100).column("a").all(value => value == 101.0)
+
+  model.withdraw_reading("flash")
+  model.withdraw_reading("wild")
+  expect_estimate(model, "a", 101.0, 0.0)
+  expect_estimate(model, "b", 50.75, 4.0)
 }
 
 test "a total holds whether it comes before or after the readings of its terms" {

@@ -46,6 +46,13 @@ test "the meter that doesn't fit is the most surprising" {
   expect_rounded(model, "c", 42.0, 0.775, 3)
   expect_rounded(model, "d", 104.0, 0.632, 3)
   expect_surprises(model, [-5.164, -3.162, -3.162, 7.746], 3)
+
+  model.withdraw_reading("d")
+  for i, name in names(4) {
+    expect_rounded(model, name, [100.0, 60.0, 40.0, 100.0][i], 0.816, 3)
+  }
+
+  expect_surprises(model, [0.0; 3], 3)
 }
 
 test "an unknown variable takes its estimate from a reading, and later evidence can surprise it" {
