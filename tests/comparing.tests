@@ -29,7 +29,7 @@ fn expect_sum_agrees(world: World, model: Model, exact: Exact, weights: [Int]) {
   expect sum.spread.is_near(exact.spread_of(weights), 1e-8 * size)
 }
 
-fn expect_draws_obey(world: World, model: Model, told: [Statement], edit rng: Rng) {
+pub fn expect_draws_obey(world: World, model: Model, told: [Statement], edit rng: Rng) {
   rows = model.draw(edit rng, 3).rows
   for statement in told {
     if world.observation(statement) is some((i, value)) {

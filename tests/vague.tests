@@ -17,7 +17,7 @@ test "an unknown variable takes its mean and spread from a total" {
 }
 
 // Its first `count` variables are independent, with means of 0 and spreads of 1.
-fn with_unknowns(edit rng: Rng, size: Size, count: Size) -> World {
+pub fn with_unknowns(edit rng: Rng, size: Size, count: Size) -> World {
   var world = World.new(edit rng, size, 0)
   for i in 0..count {
     world.means[i] = 0

@@ -1,0 +1,147 @@
+// Gives the package and the exact model the same random readings and evidence, and compares them.
+import math
+import normals { Model }
+import random { Rng }
+import ./comparing { expect_draws_obey }
+import ./exact { Exact }
+import ./vague { with_unknowns }
+import ./world { Statement, World }
+
+// A whole margin can be a small share of a spread, if the weights are large.
+data Given { weights: List<Int>, value: Int, margin: Int }
+
+// The package hears a story in any order, and the exact model hears its evidence first.
+data Story { world: World, told: List<Statement> = [], readings: List<Given> = [] }
+
+fn Story.exact(self, without: Int? = none) -> Exact {
+  var exact = Exact.new(@world.means, @world.covariance)
+  for statement in @told { exact.observe(statement.weights, statement.total) }
+  for at, given in @readings {
+    if at != without { exact.observe(given.weights, given.value, given.margin) }
+  }
+
+  exact
+}
+
+fn Story.give(edit self, edit model: Model, take given: Given, unit: F64) {
+  terms = @world.terms(given.weights).map(((name, weight)) => (copy name, weight * unit))
+  label = "{@readings.size}"
+  model.give_weighted_reading(label, terms, F64(given.value) * unit, F64(given.margin) * unit)
+  @readings.push(given)
+}
+
+// Each figure has to be right to `share` of the spread that's left, and a little of the figures. A
+// weight of `scales[i]` puts a variable in the units of those figures.
+fn Story.expect_agreement(self, model: Model, share: F64, figures: F64, scales: [Int]) {
+  exact = @exact()
+  spreads = List.filled_by(scales.size, i => exact.covariance(i, i).sqrt())
+  for i, estimate in model.estimates() {
+    unit = @world.units[i]
+    allowed = share * spreads[i] + figures / F64(scales[i])
+    expect (estimate.mean / unit).is_near(exact.mean(i), allowed)
+    if exact.is_determined(i) { continue }
+    expect (estimate.spread / unit).is_near(spreads[i], share * spreads[i])
+    for j in 0..i {
+      if exact.is_determined(j) { continue }
+      covariance = model.covariance(estimate.name, model.names[j]) / unit / @world.units[j]
+      expect covariance.is_near(exact.covariance(i, j), share * spreads[i] * spreads[j])
+    }
+  }
+}
+
+fn Story.expect_report(self, model: Model, at: Int, share: F64, figures: F64) {
+  (line, given, exact, others) = (model.report()[at], @readings[at], @exact(), @exact(at))
+  margin = F64(given.margin)
+  unit = line.margin / margin
+  expect (line.mean / unit).is_near(exact.mean_of(given.weights), share * margin + figures)
+  expect (line.spread / unit).is_near(exact.spread_of(given.weights), share * margin)
+
+  gap_spread = others.spread_of(given.weights).hypot(margin)
+  surprise = (F64(given.value) - others.mean_of(given.weights)) / gap_spread
+  expect line.surprise.is_near(surprise, share * (1.0 + surprise.abs()) + figures / margin)
+}
+
+// The sums often repeat or build on earlier ones, and the readings of them disagree by up to
+// `wildness` powers of ten of the spreads. The margins go down to a millionth of the spreads.
+fn compare(seed: Int, size: Size, decades: Size, wildness: Size, step_count: Size) {
+  var rng = random.new(seed)
+  world = World.with_sums(edit rng, size, decades)
+  var story = Story { world }, model = world.model(), sums = List<Statement>(), largest = 0.0
+  for _ in 0..step_count {
+    sum = world.true_statement(edit rng, sums)
+    sums.push(sum)
+    if rng.chance(0.25) {
+      world.tell(edit model, sum)
+      story.told.push(sum)
+      continue
+    }
+
+    spread = math.sum(List.filled_by(size, i => F64(sum.weights[i].abs()) * world.spread(i)))
+    margin = spread.ceil().to_int() else panic("it's too large")
+    scale = 10.pow(rng.between(0, 6))
+    error = rng.between(-9, 9) * (margin + 1) * 10.pow(rng.between(0, 6 + wildness))
+    given = Given {
+      weights: sum.weights.map(weight => weight * scale),
+      value: sum.total * scale + error,
+      margin: (margin + 1) * rng.between(1, 3),
+    }
+
+    largest = max(largest, F64(error.abs()) / F64(scale))
+    story.give(edit model, given, (20.0 * rng.normal()).exp())
+  }
+
+  figures = 1e-11 * (1e3 + largest) * F64(10.pow(decades))
+  story.expect_agreement(model, 1e-6, figures, List.filled(size, 1))
+  expect_draws_obey(world, model, story.told, edit rng)
+  for at in rng.sample(List.filled_by(story.readings.size, at => at), min(story.readings.size, 3)) {
+    scale = story.readings[at].weights.map(weight => weight.abs()).max() else 0
+    story.expect_report(model, at, 1e-6, figures * F64(scale + 1))
+  }
+}
+
+type Few = Int where 1 <= it <= 8
+type Decades = Int where 0 <= it <= 2
+type Wildness = Int where 0 <= it <= 6
+
+test "readings of a few variables agree with the exact model, in any order and units" (
+  seed: u32,
+  size: Few,
+  decades: Decades,
+  wildness: Wildness,
+) {
+  compare(seed, size, decades, wildness, 1 + seed % (2 * size + 2))
+}
+
+test "readings of two dozen variables agree with the exact model" {
+  set_time_limit(120s)
+  compare(each(0..2), 24, 1, 0, each(12, 30))
+}
+
+// A weight of 1e15 on a spread of 1 is a spread of 1e15 in other units. A reading may have any
+// number of unknown variables, and a total at most one.
+fn compare_unknowns(seed: Int, size: Size) {
+  var rng = random.new(seed)
+  count = rng.between(1, size)
+  world = with_unknowns(edit rng, size, count)
+  scales = List.filled_by(size, i => if i < count { 10.pow(rng.between(6, 18)) } else { 1 })
+  var story = Story { world }, model = world.model(), sums = List<Statement>()
+  for _ in 0..rng.between(1, 2 * size + 2) {
+    sum = world.true_statement(edit rng, sums)
+    sums.push(sum)
+    weights = List.filled_by(size, i => sum.weights[i] * scales[i])
+    if rng.chance(0.3) and sum.weights[..count].count(weight => weight != 0) <= 1 {
+      story.told.push(Statement { weights, total: sum.total })
+      world.tell(edit model, Statement { weights, total: sum.total })
+    } else {
+      given = Given { weights, value: sum.total + rng.between(-30, 30), margin: rng.between(1, 9) }
+      story.give(edit model, given, (20.0 * rng.normal()).exp())
+    }
+  }
+
+  story.expect_agreement(model, 1e-6, 1e-6, scales)
+  for at in 0..story.readings.size { story.expect_report(model, at, 1e-6, 1e-6) }
+}
+
+test "readings of unknown variables agree with the exact model" (seed: u32, size: Few) {
+  compare_unknowns(seed, size)
+}
