@@ -77,12 +77,17 @@ simd fn Row.add_scaled(edit self, scale: F64, scale_error: F64, other: Row) {
 
   for at in 0..@entries.size {
     entry = @entries[at] + scale * other.entries[at]
-    added_error = max(scale.abs() * other.errors[at], scale_error * other.entries[at].abs())
-    error = max(@errors[at], added_error)
+    added_error = larger(scale.abs() * other.errors[at], scale_error * other.entries[at].abs())
+    error = larger(@errors[at], added_error)
     is_lost = entry.abs() < error
     @entries[at] = if is_lost { 0.0 } else { entry }
     @errors[at] = if is_lost { 0.0 } else { error }
   }
+}
+
+// Unlike `max`, this takes one instruction. It may lose a NaN, but then the entry has one too.
+fn larger(first: F64, second: F64) -> F64 {
+  if first > second { first } else { second }
 }
 
 expect weighted_sum([Row.of([1e15, 1.0]), Row.of([3e15, 0.0])], [0.3, -0.1], 2).entries

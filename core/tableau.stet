@@ -54,9 +54,8 @@ pub fn Tableau.new(prior: Prior, exact: Solution, readings: [Reading]) -> Tablea
 
   means = means_of(exact.variables)
   for step in exact.steps { tableau.hold_still(step, means) }
-  while tableau.strongest_reading() is some(next) {
-    decreases tableau.open.size
-
+  for _ in 0..tableau.open.size {
+    next = tableau.strongest_reading() else break
     tableau.exchange(next.column, tableau.readings[next.reading].solved_for(next.column))
     tableau.taken.push(next)
   }
