@@ -55,8 +55,8 @@ fn Exact.multiples(self, weights: [Int]) -> List<Integer> {
 }
 
 // Given a total t, E[x] gains Cov(x, t) (t - E[t]) / Var(t), and Cov(x, y) loses
-// Cov(x, t) Cov(y, t) / Var(t). The old denominator always cancels (Bareiss, 1968). A reading's error
-// adds to Var(t), and to nothing else.
+// Cov(x, t) Cov(y, t) / Var(t). The old denominator always cancels (Bareiss, 1968). A reading's
+// error adds to Var(t), and to nothing else.
 pub fn Exact.observe(edit self, weights: [Int], total: Int, margin: Int = 0) {
   with_total = @covariances.map(row => weighted(row, weights))
   variance = weighted(with_total, weights).add(@denominator.mul_int(margin).mul_int(margin))

@@ -90,7 +90,9 @@ fn compare(seed: Int, size: Size, decades: Size, wildness: Size, step_count: Siz
     story.give(edit model, given, (20.0 * rng.normal()).exp())
   }
 
-  figures = 1e-11 * (1e3 + largest) * F64(10.pow(decades))
+  // The units round the covariance, so its relations hold only to a share of how far the means
+  // move.
+  figures = 1e-9 * (1.0 + largest) * F64(10.pow(decades))
   story.expect_agreement(model, 1e-6, figures, List.filled(size, 1))
   expect_draws_obey(world, model, story.told, edit rng)
   for at in rng.sample(List.filled_by(story.readings.size, at => at), min(story.readings.size, 3)) {
@@ -110,6 +112,10 @@ test "readings of a few variables agree with the exact model, in any order and u
   wildness: Wildness,
 ) {
   compare(seed, size, decades, wildness, 1 + seed % (2 * size + 2))
+}
+
+test "readings that pull hard on a relation in a nearly singular covariance agree too" {
+  compare(13303, 8, 0, 1, 13)
 }
 
 test "readings of two dozen variables agree with the exact model" {
