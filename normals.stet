@@ -14,7 +14,7 @@ import ./core/reading { Reading }
 import ./core/refusal
 import ./core/samples
 import ./core/variable { Variable, means_of }
-import ./core/weighing { Weighed, weigh }
+import ./core/weighing { Weighed, can_weigh, weigh }
 
 pub type Refusal = refusal.Refusal
 pub type Combination = refusal.Combination
@@ -162,6 +162,7 @@ pub fn Model.give_weighted_reading(
   if margin <= 0.0 { fail :margin_not_positive }
 
   reading = Reading { label, terms, equation: Equation { weights, value }, margin }
+  if not can_weigh(@prior, @exact, reading) { fail :beyond_precision }
   @set_readings(@readings_except(label) + [reading])
 }
 

@@ -44,6 +44,15 @@ pub fn Equation.as_met_by(self, means: [F64]) -> Equation {
   Equation { ..self, value: math.exact_dot(@weights, means) }
 }
 
+// Returns the same equation, scaled down if a term's starting spread is near overflow. A total can
+// have such a term once an earlier one has pinned that variable.
+pub fn Equation.without_overflow(self, prior: Prior) -> Equation {
+  if math.dot(@weights.map(weight => weight.abs()), prior.spreads) < 1e295 { return self }
+  scale = F64(1).ldexp(-600)
+  weights = @weights.map(weight => scale * weight)
+  Equation { weights, value: scale * @value, known_size: scale * @known_size, is_exact: @is_exact }
+}
+
 // Moves the observed variables' terms into the value. The equation then has to hold for exactly
 // what was observed, and how vague those variables once were no longer blurs it.
 pub fn Equation.substituting(self, observed: [F64?]) -> Equation {
@@ -99,7 +108,7 @@ fn Equation.second_spread(self, prior: Prior) -> F64 {
 }
 
 // Returns the sum of its terms in these means, ignoring signs, or its value if that's larger.
-fn Equation.figures(self, means: [F64]) -> F64 {
+pub fn Equation.figures(self, means: [F64]) -> F64 {
   terms = math.sum_of_pairs(@weights, means, (weight, mean) => (weight * mean).abs())
   max(@known_size + terms, @value.abs())
 }

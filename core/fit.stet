@@ -61,7 +61,11 @@ fn Fit.combined_rows(self, weights: [F64]) -> List<F64> {
   sum
 }
 
-pub fn Fit.is_finite(self) -> Bool { vector.length(@residuals).is_finite() }
+// No surprise or sum in the report would overflow.
+pub fn Fit.is_finite(self, readings: [Reading]) -> Bool {
+  vector.length(@residuals).is_finite()
+    and readings.all(reading => math.exact_dot(reading.equation.weights, @means).is_finite())
+}
 
 // Returns a variable that isn't determined. The shocks that are used up have loadings of 0.
 pub fn Fit.variable(self, i: Int, shock_count: Size) -> Variable {

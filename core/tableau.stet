@@ -4,7 +4,7 @@
 //
 // A reading's sum, in margins, takes a shock's place too if it says more than that shock's prior
 // does. So every column that's left has a spread of about 1, and no reading has a large entry.
-import ./elimination { Step }
+import ./elimination { Source }
 import ./equation { Equation }
 import ./posterior { Solution }
 import ./prior { Prior }
@@ -39,24 +39,26 @@ pub fn Tableau.new(prior: Prior, exact: Solution, readings: [Reading]) -> Tablea
     if exact.variables[i].is_determined() { Row.zero(width) } else { copy start[i] }
   })
 
+  means = means_of(exact.variables)
+  equations = exact.steps.map(step => step.equation.as_met_by(means).without_overflow(prior))
   var tableau = Tableau {
     shocks: List.filled_by(rank, at => Row.of(vector.along_axis(width, at, 1.0))),
     readings: readings.map(reading => {
       weighted_sum(variables, reading.equation.weights, width).divided_by(reading.margin)
     }),
-    equations: exact.steps
-      .map(step => weighted_sum(start, step.equation.weights, width))
-      .reversed(),
+    equations: equations.map(equation => weighted_sum(start, equation.weights, width)).reversed(),
     open: List.filled_by(rank, at => at),
     doubts: List.filled_by(width - rank, at => rank + at),
     variables,
   }
 
-  means = means_of(exact.variables)
-  for step in exact.steps { tableau.hold_still(step, means) }
+  for at, step in exact.steps { tableau.hold_still(equations[at], step.source) }
   for _ in 0..tableau.open.size {
     next = tableau.strongest_reading() else break
     tableau.exchange(next.column, tableau.readings[next.reading].solved_for(next.column))
+
+    // The exchange gives this too, unless one of its multipliers underflows.
+    tableau.readings[next.reading] = Row.of(vector.along_axis(width, next.column, 1.0))
     tableau.taken.push(next)
   }
 
@@ -64,11 +66,11 @@ pub fn Tableau.new(prior: Prior, exact: Solution, readings: [Reading]) -> Tablea
 }
 
 // An equation that rounding has left no entry follows from the others.
-fn Tableau.hold_still(edit self, step: Step, means: [F64]) {
+fn Tableau.hold_still(edit self, equation: Equation, source: Source) {
   row = @equations.pop() else panic("each step has an equation")
-  (column, unit) = row.largest_in(if step.source is :freedom { @open } else { @doubts }) else return
+  (column, unit) = row.largest_in(if source is :freedom { @open } else { @doubts }) else return
   @exchange(column, row.divided_by(unit).solved_for(column))
-  @held.push(Held { column, equation: step.equation.as_met_by(means), unit })
+  @held.push(Held { column, equation, unit })
 }
 
 // Finds the largest entry that any reading has for a shock, if it's over 1. As with exact evidence,

@@ -17,6 +17,7 @@ fn Number.value(self) -> F64 {
 
 type Name = a | b | c
 type Step = observe(Name, Number) | total([Number; 3], Number)
+type Change = exact(Step) | reading(Name, [Number; 3], Number, Number) | withdraw(Name)
 type Correlation = Int where -2 <= it <= 2  // In halves.
 
 // The covariance of three variables, each with this correlation to the next.
@@ -37,10 +38,23 @@ fn take_step(edit model: Model, step: Step) {
   }
 }
 
+fn make_change(edit model: Model, change: Change) {
+  match change {
+    :exact(step) => take_step(edit model, step)
+    :reading(label, weights, value, margin) => {
+      terms = List.filled_by(3, i => (copy model.names[i], weights[i].value()))
+      model.give_weighted_reading(label.name, terms, value.value(), margin.value())
+    }
+    :withdraw(label) => model.withdraw_reading(label.name)
+  }
+}
+
 fn expect_finite(model: Model) {
   var rng = random.new(1)
   expect model.estimates().all(each => each.mean.is_finite() and each.spread.is_finite())
   expect model.draw(edit rng, 2).rows.all(row => row.all(value => value.is_finite()))
+  expect model.report()
+    .all(line => [line.mean, line.spread, line.surprise].all(each => each.is_finite()))
 }
 
 test "any symmetric matrix is refused, or keeps its variances" (entries: [Number; 6]) {
@@ -73,6 +87,25 @@ test "any evidence is refused with no effect, or leaves finite answers" (
   for step in steps {
     before = model.estimates()
     take_step(edit model, step) catch _ { expect model.estimates() == before }
+    expect_finite(model)
+  }
+}
+
+test "any reading is refused with no effect, or leaves finite answers" (
+  variances: [Number; 3],
+  means: [Number; 3],
+  correlation: Correlation,
+  changes: List<Change>,
+) {
+  covariance = chain(variances.map(variance => variance.value().abs()), correlation)
+  var model = Model.new(names(3), means.map(mean => mean.value()), covariance) catch _ { return }
+  for change in changes {
+    before = (model.estimates(), model.report())
+    make_change(edit model, change) catch reason {
+      expect (model.estimates(), model.report()) == before
+      expect change is :exact(_) or reason is not :contradiction(_)
+    }
+
     expect_finite(model)
   }
 }
