@@ -13,6 +13,7 @@ import ./core/prior { Prior }
 import ./core/reading { Reading }
 import ./core/refusal
 import ./core/samples
+import ./core/tableau { Tableau }
 import ./core/variable { Variable, means_of }
 import ./core/weighing { Weighed, can_weigh, weigh }
 
@@ -219,7 +220,7 @@ pub fn Model.estimate_weighted_total(self, terms: [(Text, F64)]) -> SumEstimate 
   spread = if @current.fit is some(fit) {
     fit.spread(weights)
   } else {
-    Fit.new(@prior, @exact, []).spread(weights)
+    Fit.new(Tableau.new(@prior, @exact, [])).spread(weights)
   }
 
   if not (mean.is_finite() and spread.is_finite()) { fail :beyond_precision }
@@ -239,7 +240,7 @@ pub fn Model.report(self) -> List<ReportLine> {
       margin,
       mean: math.exact_dot(equation.weights, means),
       spread: fit.spread(equation.weights),
-      surprise: fit.surprise(at),
+      surprise: fit.surprise(at, @current.residuals),
     }
   })
 }

@@ -166,8 +166,8 @@ pub fn Equation.size_for_miss(self, means: [F64]) -> F64 {
   @shortfall(means).abs() / (0.9 * tolerance)
 }
 
-// The weighted sum's spread is within the tolerance, so it's all but the same in every draw.
-pub fn Equation.is_steady(self, prior: Prior, variables: [Variable]) -> Bool {
+// Returns the weighted sum's loadings.
+pub fn Equation.loadings(self, prior: Prior, variables: [Variable]) -> List<F64> {
   var sum = List.filled(prior.factor.rank(), 0.0)
   for i, weight in @weights {
     if weight != 0.0 and variables[i].loadings is some(loadings) {
@@ -175,7 +175,12 @@ pub fn Equation.is_steady(self, prior: Prior, variables: [Variable]) -> Bool {
     }
   }
 
-  vector.length(sum) <= @allowance(prior, means_of(variables))
+  sum
+}
+
+// The weighted sum's spread is within the tolerance, so it's all but the same in every draw.
+pub fn Equation.is_steady(self, prior: Prior, variables: [Variable]) -> Bool {
+  vector.length(@loadings(prior, variables)) <= @allowance(prior, means_of(variables))
 }
 
 pub spec fn Equation.is_met_by(self, prior: Prior, variables: [Variable]) -> Bool {

@@ -2,57 +2,34 @@
 // reading's error in margins, so this is a least squares problem. The tableau has made it well
 // conditioned, however far apart the spreads and margins are.
 import math
-import ./posterior { Solution }
-import ./prior { Prior }
-import ./reading { Reading }
 import ./row { Row, weighted_sum }
 import ./tableau { Tableau }
-import ./variable { Variable, means_of }
 import ./vector
 
-// The first pass finds the means, and the others take out its rounding error.
-const pass_count = 3
-
 pub type Fit {
-  pub readonly has_news: Bool,  // Some reading is of a sum that isn't fixed.
   variables: List<Row>,
-  means: List<F64>,
   rows: List<List<F64>>,  // One for each reading, and then one for each shock.
   taken_by: List<Int>,    // The reading that each of the first columns stands for.
-  residuals: List<F64>,   // What each row lacks, in these means.
   root: List<List<F64>>,  // The lower Cholesky factor of the columns' inverse covariance.
 }
 
-pub fn Fit.new(prior: Prior, exact: Solution, readings: [Reading]) -> Fit {
-  tableau = Tableau.new(prior, exact, readings)
+pub fn Fit.new(tableau: Tableau) -> Fit {
   columns = tableau.free_columns()
   rows = tableau.readings.map(row => row.entries_at(columns))
     + tableau.shocks.map(row => row.entries_at(columns))
-  var fit = Fit {
-    has_news: rows[..readings.size].any(row => row.any(entry => entry != 0.0)),
+  Fit {
     variables: tableau.variables.map(row => row.at(columns)),
-    means: means_of(exact.variables),
     taken_by: tableau.taken.map(each => each.reading),
-    residuals: List.filled(rows.size, 0.0),
     root: root_of_products(rows, columns.size),
     rows,
   }
-
-  for _ in 0..pass_count {
-    for at, reading in readings { fit.residuals[at] = reading.residual(fit.means) }
-    if not fit.has_news { break }
-    fit.move_to_best()
-    tableau.restore_equations(edit fit.means)
-  }
-
-  fit
 }
 
-// Moves the columns to where the residuals' sum of squares is least.
-fn Fit.move_to_best(edit self) {
-  move = solve_upper(@root, solve_lower(@root, @combined_rows(@residuals)))
-  for i, row in @variables { @means[i] += math.dot(row.entries, move) }
-  for at, row in @rows { @residuals[at] -= math.dot(row, move) }
+// Moves the means to where the residuals' sum of squares is least. A residual is what a row lacks.
+pub fn Fit.move_to_best(self, edit means: [F64], edit residuals: [F64]) {
+  move = solve_upper(@root, solve_lower(@root, @combined_rows(residuals)))
+  for i, row in @variables { means[i] += math.dot(row.entries, move) }
+  for at, row in @rows { residuals[at] -= math.dot(row, move) }
 }
 
 fn Fit.combined_rows(self, weights: [F64]) -> List<F64> {
@@ -61,17 +38,11 @@ fn Fit.combined_rows(self, weights: [F64]) -> List<F64> {
   sum
 }
 
-// No surprise or sum in the report would overflow.
-pub fn Fit.is_finite(self, readings: [Reading]) -> Bool {
-  vector.length(@residuals).is_finite()
-    and readings.all(reading => math.exact_dot(reading.equation.weights, @means).is_finite())
-}
-
-// Returns a variable that isn't determined. The shocks that are used up have loadings of 0.
-pub fn Fit.variable(self, i: Int, shock_count: Size) -> Variable {
-  var loadings = @loadings(@variables[i].entries)
+// The shocks that are used up have loadings of 0.
+pub fn Fit.loadings_of(self, variable: Int, shock_count: Size) -> List<F64> {
+  var loadings = @loadings(@variables[variable].entries)
   loadings.grow_to(shock_count, 0.0)
-  Variable { mean: @means[i], loadings }
+  loadings
 }
 
 // Returns the spread of a weighted sum of the variables.
@@ -81,9 +52,8 @@ pub fn Fit.spread(self, weights: [F64]) -> F64 {
 
 // Returns how far a reading is from what everything else says of its sum, in spreads of that gap.
 // That's the same as its residual, in spreads of that residual.
-pub fn Fit.surprise(self, reading: Int) -> F64 {
-  column =
-    @taken_by.find(reading) else return @residuals[reading] / @residual_spread(@rows[reading])
+pub fn Fit.surprise(self, reading: Int, residuals: [F64]) -> F64 {
+  column = @taken_by.find(reading) else return residuals[reading] / @residual_spread(@rows[reading])
 
   // A reading with a column of its own may be met so closely that its residual is all rounding. But
   // it's balanced by the residuals of the other rows in that column, so they stand in for it.
@@ -91,7 +61,7 @@ pub fn Fit.surprise(self, reading: Int) -> F64 {
   others[reading] = 0.0
   length = vector.length(others)
   weights = others.map(entry => entry / length)
-  math.dot(weights, @residuals) / @residual_spread(@combined_rows(weights))
+  math.dot(weights, residuals) / @residual_spread(@combined_rows(weights))
 }
 
 // Each row's error has a variance of 1, and the fit takes up part of that.

@@ -10,10 +10,10 @@ import ./posterior { Solution }
 import ./prior { Prior }
 import ./reading { Reading }
 import ./row { Row, weighted_sum }
-import ./variable { means_of }
 import ./vector
 
 pub data Tableau {
+  width: Size,
   variables: List<Row>,
   shocks: List<Row>,
   readings: List<Row>,
@@ -39,9 +39,9 @@ pub fn Tableau.new(prior: Prior, exact: Solution, readings: [Reading]) -> Tablea
     if exact.variables[i].is_determined() { Row.zero(width) } else { copy start[i] }
   })
 
-  means = means_of(exact.variables)
-  equations = exact.steps.map(step => step.equation.as_met_by(means).without_overflow(prior))
+  equations = exact.steps.map(step => step.equation.without_overflow(prior))
   var tableau = Tableau {
+    width,
     shocks: List.filled_by(rank, at => Row.of(vector.along_axis(width, at, 1.0))),
     readings: readings.map(reading => {
       weighted_sum(variables, reading.equation.weights, width).divided_by(reading.margin)
@@ -91,7 +91,7 @@ fn Tableau.strongest_reading(edit self) -> Taken? {
 }
 
 // Rewrites every row, given what a column's old quantity is in terms of its new one and the others.
-fn Tableau.exchange(edit self, column: Int, meaning: Row) {
+pub fn Tableau.exchange(edit self, column: Int, meaning: Row) {
   for edit row in @variables { row.substitute(column, meaning) }
   for edit row in @shocks { row.substitute(column, meaning) }
   for edit row in @readings { row.substitute(column, meaning) }
@@ -103,13 +103,8 @@ fn Tableau.exchange(edit self, column: Int, meaning: Row) {
 // Returns the columns that vary.
 pub fn Tableau.free_columns(self) -> List<Int> { @taken.map(each => each.column) + @open }
 
-// Takes the rounding error out of the exact equations, and leaves the other columns as they are.
-pub fn Tableau.restore_equations(self, edit means: [F64]) {
-  for held in @held {
-    shortfall = held.equation.shortfall(means)
-    if shortfall.abs() <= held.equation.rounding(means) { continue }
-    for i, row in @variables {
-      means[i] += row.entries[held.column] * (shortfall / held.unit)
-    }
-  }
+// Some reading is of a sum that isn't fixed.
+pub fn Tableau.has_news(self) -> Bool {
+  columns = @free_columns()
+  @readings.any(row => row.largest_in(columns) is not none)
 }

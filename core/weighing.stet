@@ -1,20 +1,27 @@
 // Weighs the readings against what the exact evidence leaves free. That's done afresh after each
 // change, and nothing flows back, so a reading has no say in the exact evidence and leaves no
 // trace.
+import math
 import ./evidence { Evidence }
 import ./fit { Fit }
+import ./mending { mend_loadings, mend_means }
 import ./posterior { Solution }
 import ./prior { Prior }
 import ./reading { Reading }
-import ./variable { Variable }
+import ./tableau { Tableau }
+import ./variable { Variable, means_of }
+import ./vector
+
+// The first pass finds the means, and the others take out its rounding error.
+const pass_count = 3
 
 // The variables given everything. There's no fit if there are no readings.
-pub data Weighed { variables: List<Variable>, fit: Fit? = none }
+pub data Weighed { variables: List<Variable>, fit: Fit? = none, residuals: List<F64> = [] }
 
 // Whether floats can weigh a new reading accurately. One of a fixed sum has nothing to weigh.
 pub fn can_weigh(prior: Prior, exact: Solution, reading: Reading) -> Bool {
   not reading.is_too_fine(prior, exact.variables)
-    or not Fit.new(prior, exact, [copy reading]).has_news
+    or not Tableau.new(prior, exact, [copy reading]).has_news()
 }
 
 // Returns none if that's beyond precision.
@@ -22,17 +29,45 @@ pub fn weigh(prior: Prior, evidence: Evidence, exact: Solution, readings: [Readi
   if readings.is_empty() { return Weighed { variables: exact.variables } }
   if not readings.all(reading => reading.is_in_range(prior, exact.variables)) { return none }
 
-  fit = Fit.new(prior, exact, readings)
-  if not fit.is_finite(readings) { return none }
-  if not fit.has_news { return Weighed { variables: exact.variables, fit } }
+  var weighed = solve(prior, evidence, exact, readings)
+  for i, variable in exact.variables {
+    if variable.is_determined() { weighed.variables[i] = variable }
+  }
 
-  variables = List.filled_by(exact.variables.size, i => if exact.variables[i].is_determined() {
-    copy exact.variables[i]
-  } else {
-    fit.variable(i, prior.factor.rank())
+  if not is_finite(weighed, readings) { return none }
+  if not evidence.has_totals_left_by(weighed.variables, exact.variables, prior) { return none }
+  weighed
+}
+
+fn solve(prior: Prior, evidence: Evidence, exact: Solution, readings: [Reading]) -> Weighed {
+  var tableau = Tableau.new(prior, exact, readings)
+  fit = Fit.new(tableau)
+  totals = evidence.totals.map(total => total.substituting(evidence.observed))
+  exact_means = means_of(exact.variables)
+  var means = copy exact_means, residuals = List.filled(readings.size + prior.factor.rank(), 0.0)
+  for _ in 0..pass_count {
+    for at, reading in readings { residuals[at] = reading.residual(means) }
+    if not tableau.has_news() {
+      return Weighed { variables: exact.variables, fit, residuals }
+    }
+
+    fit.move_to_best(edit means, edit residuals)
+    mend_means(edit means, edit tableau, totals, prior, exact_means)
+  }
+
+  var variables = List.filled_by(means.size, i => Variable {
+    mean: means[i],
+    loadings: fit.loadings_of(i, prior.factor.rank()),
   })
 
-  if not variables.all(each => each.mean.is_finite() and each.spread().is_finite()) { return none }
-  if not evidence.has_totals_left_by(variables, exact.variables, prior) { return none }
-  Weighed { variables, fit }
+  mend_loadings(edit variables, edit tableau, totals, prior)
+  Weighed { variables, fit, residuals }
+}
+
+// No estimate would overflow, and nor would anything in the report.
+fn is_finite(weighed: Weighed, readings: [Reading]) -> Bool {
+  means = means_of(weighed.variables)
+  weighed.variables.all(variable => variable.mean.is_finite() and variable.spread().is_finite())
+    and vector.length(weighed.residuals).is_finite()
+    and readings.all(reading => math.exact_dot(reading.equation.weights, means).is_finite())
 }

@@ -77,7 +77,13 @@ fn is_accepted(world: World, model: Model, statement: Statement, miss: F64) -> B
 
 // Returns the largest miss that the model accepts, to within a factor of two and then `bits` more
 // binary digits.
-fn largest_miss(world: World, model: Model, statement: Statement, start: F64, bits: Size) -> F64? {
+pub fn largest_miss(
+  world: World,
+  model: Model,
+  statement: Statement,
+  start: F64,
+  bits: Size,
+) -> F64? {
   for halvings in 0..60 {
     var miss = start.ldexp(-halvings)
     if not is_accepted(world, model, statement, miss) { continue }
