@@ -15,7 +15,7 @@ import ./core/refusal
 import ./core/samples
 import ./core/tableau { Tableau }
 import ./core/variable { Variable, means_of }
-import ./core/weighing { Weighed, can_weigh, weigh }
+import ./core/weighing { Weighed, can_weigh, keeps_determined, weigh }
 
 pub type Refusal = refusal.Refusal
 pub type Combination = refusal.Combination
@@ -53,6 +53,18 @@ pub type Model {
   claim samples.are_distinct(@names)
   claim @evidence.is_kept_by(@current.variables)
   claim @evidence.has_totals_met_by(@exact.variables, @prior)
+  // The answers depend on no readings but those in force.
+  claim if @readings.is_empty() {
+    identical(@current, Weighed { variables: @exact.variables })
+  } else {
+    identical(weigh(@prior, @evidence, @exact, @readings), some(@current))
+  }
+  claim (@current.fit is none) == @readings.is_empty()
+  // Readings never override the exact evidence.
+  claim keeps_determined(@current.variables, @exact.variables)
+  claim if not @readings.is_empty() {
+    @evidence.has_totals_left_by(@current.variables, @exact.variables, @prior)
+  }
   // An observation or a total is never changed or forgotten.
   claim every method { @evidence.has_observations_of((old self).evidence) }
   claim every method { @evidence.has_totals_of((old self).evidence) }
@@ -141,12 +153,24 @@ pub fn Model.observe_weighted_total(edit self, terms: [(Text, F64)], total: F64)
 // margin. It replaces any reading that has this label. If it's refused, the model is left as it
 // was.
 pub fn Model.give_reading(edit self, label: Str, name: Str, value: F64, margin: F64) fails Refusal {
+  claim if fails { identical(self, old self) }
+  claim never fails :contradiction(_)
+  claim if succeeds {
+    @adds_reading_to(old self, label, [(name, 1.0)], value, margin)
+  }
+
   @give_weighted_reading(label, [(copy name, 1.0)], value, margin)
 }
 
 // The same, for a reading of these variables' sum.
 pub fn Model.give_total_reading(edit self, label: Str, names: [Text], value: F64, margin: F64)
     fails Refusal {
+  claim if fails { identical(self, old self) }
+  claim never fails :contradiction(_)
+  claim if succeeds {
+    @adds_reading_to(old self, label, names.map(name => (name, 1.0)), value, margin)
+  }
+
   @give_weighted_reading(label, names.map(name => (copy name, 1.0)), value, margin)
 }
 
@@ -158,6 +182,12 @@ pub fn Model.give_weighted_reading(
   value: F64,
   margin: F64,
 ) fails Refusal {
+  claim if fails { identical(self, old self) }
+  claim never fails :contradiction(_)
+  claim if succeeds {
+    margin > 0.0 and @adds_reading_to(old self, label, terms, value, margin)
+  }
+
   weights = @weights_of(terms)
   if not (value.is_finite() and margin.is_finite()) { fail :not_finite }
   if margin <= 0.0 { fail :margin_not_positive }
@@ -170,6 +200,14 @@ pub fn Model.give_weighted_reading(
 // Takes a reading back, as if it had never been given. If that's refused, the model is left as it
 // was.
 pub fn Model.withdraw_reading(edit self, label: Str) fails Refusal {
+  claim if fails { identical(self, old self) }
+  claim never fails :contradiction(_)
+  claim (fails :unknown_label(_)) == not (old self).has_reading(label)
+  claim if succeeds {
+    @has_evidence_of(old self)
+      and identical(@readings, (old @readings).filter(each => each.label != label))
+  }
+
   if not @readings.any(reading => reading.label == label) { fail :unknown_label(label) }
   @set_readings(@readings_except(label))
 }
@@ -229,6 +267,13 @@ pub fn Model.estimate_weighted_total(self, terms: [(Text, F64)]) -> SumEstimate 
 
 // Returns the readings in force, oldest first.
 pub fn Model.report(self) -> List<ReportLine> {
+  claim result.size == @readings.size and every at, reading in @readings {
+    result[at].label == reading.label
+      and identical(result[at].terms, reading.terms)
+      and identical(result[at].value, reading.equation.value)
+      and identical(result[at].margin, reading.margin)
+  }
+
   fit = @current.fit else return []
   means = means_of(@current.variables)
   List.filled_by(@readings.size, at => {
@@ -293,6 +338,37 @@ pub spec fn Model.has_total(self, terms: [(Text, F64)], total: F64) -> Bool {
   any equation in @evidence.totals {
     equation.value == total and are_weights_of(equation.weights, terms, @names)
   }
+}
+
+pub spec fn Model.has_reading(self, label: Str) -> Bool {
+  any reading in @readings { reading.label == label }
+}
+
+// The two differ in nothing but their readings, and what follows from those.
+pub spec fn Model.has_evidence_of(self, other: Model) -> Bool {
+  @names == other.names
+    and identical(@prior, other.prior)
+    and identical(@evidence, other.evidence)
+    and identical(@exact, other.exact)
+}
+
+// This reading is the newest, after those of the earlier model's that have other labels.
+spec fn Model.adds_reading_to(
+  self,
+  earlier: Model,
+  label: Str,
+  terms: [(Text, F64)],
+  value: F64,
+  margin: F64,
+) -> Bool {
+  newest = @readings.last() else return false
+  @has_evidence_of(earlier)
+    and identical(@readings, earlier.readings.filter(each => each.label != label) + [newest])
+    and newest.label == label
+    and identical(newest.terms, terms)
+    and are_weights_of(newest.equation.weights, terms, @names)
+    and identical(newest.equation.value, value)
+    and identical(newest.margin, margin)
 }
 
 // The conflict has the stated total, and what the same terms add up to in the means.

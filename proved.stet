@@ -7,6 +7,8 @@ pub type Statement =
   | value(Text, F64)
   | total(List<Text>, F64)
   | weighted_total(List<(Text, F64)>, F64)
+  | reading(Text, List<(Text, F64)>, F64, F64)
+  | withdrawal(Text)
 
 // An observed value comes back bit for bit in every labeled draw, whatever is stated later.
 pub fn observe_then_draw(
@@ -49,10 +51,29 @@ pub fn state_then_continue(
   }
 }
 
+// A reading that's given and withdrawn leaves the model bit for bit as it was.
+pub fn give_then_withdraw(
+  edit model: Model,
+  label: Text,
+  terms: [(Text, F64)],
+  value: F64,
+  margin: F64,
+) {
+  proved require not model.has_reading(label)
+
+  claim if succeeds { identical(model, old model) }
+
+  model.give_weighted_reading(label, terms, value, margin)
+  model.withdraw_reading(label)
+}
+
 fn tell(edit model: Model, statement: Statement) {
   match statement {
     :value(name, value) => model.observe(name, value)
     :total(names, total) => model.observe_total(names, total)
     :weighted_total(terms, total) => model.observe_weighted_total(terms, total)
+    :reading(label, terms, value, margin) =>
+      model.give_weighted_reading(label, terms, value, margin)
+    :withdrawal(label) => model.withdraw_reading(label)
   }
 }

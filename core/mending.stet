@@ -32,6 +32,10 @@ pub fn mend_loadings(
   totals: [Equation],
   prior: Prior,
 ) {
+  claim every at, variable in variables {
+    (variable.loadings is none) == ((old variables)[at].loadings is none)
+  }
+
   for total in totals {
     if total.is_steady(prior, variables) { continue }
     gains = gains_for(total, edit tableau, prior, means_of(variables)) else continue

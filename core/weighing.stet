@@ -26,6 +26,19 @@ pub fn can_weigh(prior: Prior, exact: Solution, reading: Reading) -> Bool {
 
 // Returns none if that's beyond precision.
 pub fn weigh(prior: Prior, evidence: Evidence, exact: Solution, readings: [Reading]) -> Weighed? {
+  claim if result is some(weighed) {
+    keeps_determined(weighed.variables, exact.variables)
+      and (weighed.fit is none) == readings.is_empty()
+  }
+
+  claim if readings.is_empty() {
+    identical(result, some(Weighed { variables: exact.variables }))
+  }
+
+  claim if result is some(weighed) and not readings.is_empty() {
+    evidence.has_totals_left_by(weighed.variables, exact.variables, prior)
+  }
+
   if readings.is_empty() { return Weighed { variables: exact.variables } }
   if not readings.all(reading => reading.is_in_range(prior, exact.variables)) { return none }
 
@@ -40,6 +53,11 @@ pub fn weigh(prior: Prior, evidence: Evidence, exact: Solution, readings: [Readi
 }
 
 fn solve(prior: Prior, evidence: Evidence, exact: Solution, readings: [Reading]) -> Weighed {
+  claim result.fit is not none and result.variables.size == exact.variables.size
+  claim every at, variable in exact.variables {
+    variable.loadings is none or result.variables[at].loadings is not none
+  }
+
   var tableau = Tableau.new(prior, exact, readings)
   fit = Fit.new(tableau)
   totals = evidence.totals.map(total => total.substituting(evidence.observed))
@@ -62,6 +80,17 @@ fn solve(prior: Prior, evidence: Evidence, exact: Solution, readings: [Reading])
 
   mend_loadings(edit variables, edit tableau, totals, prior)
   Weighed { variables, fit, residuals }
+}
+
+// What's determined is just as it was, and nothing else has become determined.
+pub spec fn keeps_determined(moved: [Variable], exact: [Variable]) -> Bool {
+  moved.size == exact.size and every at, variable in exact {
+    if variable.loadings is none {
+      identical(moved[at], variable)
+    } else {
+      moved[at].loadings is not none
+    }
+  }
 }
 
 // No estimate would overflow, and nor would anything in the report.
