@@ -10,6 +10,8 @@ pub type Statement =
   | reading(Text, List<(Text, F64)>, F64, F64)
   | withdrawal(Text)
 
+pub type Outcome = accepted | contradiction | refused
+
 // An observed value comes back bit for bit in every labeled draw, whatever is stated later.
 pub fn observe_then_draw(
   edit model: Model,
@@ -65,6 +67,25 @@ pub fn give_then_withdraw(
 
   model.give_weighted_reading(label, terms, value, margin)
   model.withdraw_reading(label)
+}
+
+// Two models that differ only in their readings agree on whether a statement is a contradiction. If
+// both accept it, they still differ only in their readings.
+pub fn tell_both(edit model: Model, edit other: Model, statement: Statement) -> (Outcome, Outcome) {
+  proved require model.has_evidence_of(other)
+
+  claim (result.0 is :contradiction) == (result.1 is :contradiction)
+  claim if result.0 == result.1 { model.has_evidence_of(other) }
+
+  (outcome_of(edit model, statement), outcome_of(edit other, statement))
+}
+
+fn outcome_of(edit model: Model, statement: Statement) -> Outcome {
+  tell(edit model, statement) catch reason {
+    return if reason is :contradiction(_) { :contradiction } else { :refused }
+  }
+
+  :accepted
 }
 
 fn tell(edit model: Model, statement: Statement) {
