@@ -99,3 +99,23 @@ test "a reading is refused for its numbers and terms, and changes nothing" {
   expect model.give_reading("gap", "a", 1e300, 1e-300) fails :beyond_precision
   expect (model.estimates(), model.report()) == before
 }
+
+// Rounding to hundreds has a spread of 100 / sqrt(12). Stated exactly, such figures seldom add up.
+test "a month's rounded lines and subtotals are all accepted, and the total is in its 90% range" {
+  var rng = random.new(1), hit_count = 0
+  start = independent_around([5000.0; 24], [800.0; 24])
+  groups = [(0, 6), (6, 12), (12, 18), (18, 24), (0, 24)]
+  for _ in 0..200 {
+    truth = start.draw(edit rng, 1).rows[0]
+    var model = copy start
+    for (from, to) in List.filled_by(24, i => (i, i + 1)) + groups {
+      rounded = 100.0 * (math.sum(truth[from..to]) / 100.0).round()
+      model.give_total_reading("{from} to {to}", start.names[from..to], rounded, 28.87)
+    }
+
+    total = model.estimate_total(start.names)
+    if total.mean.is_near(math.sum(truth), 1.645 * total.spread) { hit_count += 1 }
+  }
+
+  expect 168 <= hit_count <= 194
+}
