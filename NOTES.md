@@ -47,5 +47,7 @@ Rules 4 and 6 to 9 hold to the limits in README.md's Tolerances.
 - A seed gives the same draws whether they're made in one call or in several.
 - A reading that's given again, even unchanged, becomes the newest in the report.
 - The report gives a reading's terms as I gave them, in that order and with any zero weights.
+- A sum whose spread is within a relation's slack counts as fixed for a reading too, so reading it
+  changes no estimate.
 - Labels are compared exactly, and may be empty.
 - A margin that's NaN or infinite, even below 0, is `:not_finite`.

@@ -90,3 +90,22 @@ test "readings that break a relation are accepted, and have no say in a contradi
   expect model.observe("c", 5.0) fails :contradiction(_)
   model.observe("c", 5.0) catch :contradiction(conflict) { expect conflict.implied.abs() < 1e-12 }
 }
+
+test "README.md's survey is found surprising, and withdrawn" {
+  var sales = Model.new(
+    ["north", "south", "east"],
+    [120.0, 80.0, 100.0],
+    [[400.0, 120.0, 80.0], [120.0, 225.0, 30.0], [80.0, 30.0, 256.0]],
+  )
+
+  sales.observe("north", 135.0)
+  sales.observe_total(["north", "south", "east"], 330.0)
+  sales.give_reading("south flash", "south", 88.0, 4.0)
+  sales.give_reading("east flash", "east", 108.0, 4.0)
+  sales.give_reading("survey", "east", 140.0, 5.0)
+  expect sales.report().map(line => line.surprise.to_fixed(1)) == ["2.5", "-2.2", "5.7"]
+  expect_rounded(sales, "east", 114.9, 2.4, 1)
+
+  sales.withdraw_reading("survey")
+  expect_rounded(sales, "east", 107.5, 2.7, 1)
+}
