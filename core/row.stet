@@ -2,8 +2,9 @@
 import ./elimination { rounding_share }
 
 // Each entry has its own bound on its rounding error, so that a small one can be told from rounding
-// beside a huge one. An entry that cancels to within its error is taken to be exactly 0. Otherwise
-// an unknown variable's rounding would pass for a spread, or for news about something else.
+// beside a huge one. An entry that cancels to within its error is taken to be 0, and keeps that
+// error. Otherwise an unknown variable's rounding would pass for a spread, or for news about
+// something else.
 pub data Row { entries: List<F64>, errors: List<F64> } where errors.size == entries.size
 
 pub fn Row.of(take entries: List<F64>) -> Row {
@@ -61,8 +62,8 @@ pub fn Row.solved_for(self, column: Int) -> Row {
 
 pub fn Row.substitute(edit self, column: Int, meaning: Row) {
   scale = @entries[column]
-  if scale == 0.0 { return }
   scale_error = @errors[column]
+  if scale == 0.0 and scale_error == 0.0 { return }
   @clear(column)
   @add_scaled(scale, scale_error, meaning)
 }
@@ -79,9 +80,8 @@ simd fn Row.add_scaled(edit self, scale: F64, scale_error: F64, other: Row) {
     entry = @entries[at] + scale * other.entries[at]
     added_error = larger(scale.abs() * other.errors[at], scale_error * other.entries[at].abs())
     error = larger(@errors[at], added_error)
-    is_lost = entry.abs() < error
-    @entries[at] = if is_lost { 0.0 } else { entry }
-    @errors[at] = if is_lost { 0.0 } else { error }
+    @entries[at] = if entry.abs() < error { 0.0 } else { entry }
+    @errors[at] = error
   }
 }
 

@@ -27,7 +27,15 @@ fn tell_both(seed: Int, size: Size, decades: Size, has_misses: Bool) {
     sum = world.true_statement(edit rng, sums)
     sums.push(sum)
     if rng.chance(0.6) {
-      give_wild(edit model, world, sum, "{rng.below(2 * size)}", edit rng)
+      label = "{rng.below(2 * size)}"
+      var without = copy model
+      without.withdraw_reading(label) catch :unknown_label(_) {}
+      give_wild(edit model, world, sum, label, edit rng)
+
+      // Where spreads are far apart, a relation's slack can leave a fixed sum a little freedom.
+      if decades <= 2 and exact.knows_total(sum.weights) {
+        expect model.estimates() == without.estimates()
+      }
     } else if has_misses and exact.knows_total(sum.weights) {
       first_miss = 1e-5 * rng.normal() * world.size_of(sum, plain, told)
       miss = largest_miss(world, plain, sum, first_miss, 24) else continue
@@ -58,6 +66,12 @@ test "wild readings and exact evidence are all accepted, and the evidence holds 
   has_misses: Bool,
 ) {
   tell_both(seed, size, decades, has_misses)
+}
+
+// In each, the sum follows from a stated relation and another total, whose rounding differs.
+test "a wild reading of a sum that a stated relation helps to fix changes no estimate" {
+  seed = each(775, 3063, 7042)
+  tell_both(seed, 2 + seed % 8, seed / 8 % 3, seed / 24 % 4 == 0)
 }
 
 // In the last five, rounding once broke a total, and a reading was refused.

@@ -151,3 +151,30 @@ fn compare_unknowns(seed: Int, size: Size) {
 test "readings of unknown variables agree with the exact model" (seed: u32, size: Few) {
   compare_unknowns(seed, size)
 }
+
+// Every flow is unknown, and each total says that some of them balance.
+fn compare_flows(seed: Int, size: Size) {
+  var rng = random.new(seed)
+  world = World { ..with_unknowns(edit rng, size, size), truth: List.filled(size, 0) }
+  scale = 10.pow(rng.between(6, 15))
+  var story = Story { world }, model = world.model(), sums = List<Statement>()
+  for _ in 0..rng.between(1, 2 * size + 2) {
+    sum = world.true_statement(edit rng, sums)
+    sums.push(sum)
+    weights = sum.weights.map(weight => weight * scale)
+    if rng.chance(0.3) {
+      story.told.push(Statement { weights, total: 0 })
+      world.tell(edit model, Statement { weights, total: 0 })
+    } else {
+      given = Given { weights, value: rng.between(-300, 300), margin: rng.between(1, 9) }
+      story.give(edit model, given, (20.0 * rng.normal()).exp())
+    }
+  }
+
+  story.expect_agreement(model, 1e-6, 1e-6, List.filled(size, scale))
+  for at in 0..story.readings.size { story.expect_report(model, at, 1e-6, 1e-6) }
+}
+
+test "readings of unknown flows that balance agree with the exact model" (seed: u32, size: Few) {
+  compare_flows(seed, size)
+}
