@@ -1,7 +1,14 @@
 # Notes
 
 ## Open questions
-None.
+The ticket for rounded draws doesn't mention observations or totals, and rounding each value to its
+nearest figure would break rules 1 and 2. Those rules were kept. Are these the ways that you want?
+- An observed value that has more decimals than you ask for can't be both exact and rounded, so the
+  request is refused. An observed -0 comes back as -0, though rounding itself never gives one.
+- If the nearest figures would break a stated total, some values go to the figure on their other
+  side. If no such row is found, the request is refused.
+- A total in rounded draws has the same tolerance as in plain ones. Where that's more than a unit of
+  the last place, as it can be with an unknown, the figures needn't add up exactly. Should they?
 
 ## Rules that must always hold
 1. A variable that I observed comes back exactly as I gave it, in its average and in every draw.
@@ -20,8 +27,13 @@ None.
 11. Once a reading is withdrawn or replaced, every answer is what it would be if I had never given it.
 12. Readings never override exact evidence: rules 1 and 2 hold whatever they say.
 13. Readings are never called a contradiction, never cause one, and never make a variable determined.
+14. No value in a rounded draw has more decimals than I asked for, or is more than one unit of that
+    last place from the plain draw's value.
+15. Rounding changes nothing else: not the model, its estimates, its report or its plain draws. It
+    uses up the generator just as plain draws do, and not at all if it's refused.
 
-Rules 4 and 6 to 9 hold to the limits in README.md's Tolerances.
+Rules 4 and 6 to 9 hold to the limits in README.md's Tolerances. Rules 1, 2 and 7 hold in rounded
+draws too.
 
 ## Other rules
 - Observing a variable again with the same value does nothing (0 and -0 are the same, and the first
@@ -44,10 +56,13 @@ Rules 4 and 6 to 9 hold to the limits in README.md's Tolerances.
   its variance is too small for a float, the refusal is `:beyond_precision`, with no combination.
 - If calling some variables determined would break a total in the draws or distort other spreads,
   only those within 1e-13 of their starting spread are listed. So later evidence can shorten the list.
-- A seed gives the same draws whether they're made in one call or in several.
+- A seed gives the same draws, plain or rounded, whether they're made in one call or in several.
 - A reading that's given again, even unchanged, becomes the newest in the report.
 - The report gives a reading's terms as I gave them, in that order and with any zero weights.
 - A sum whose spread is within a relation's slack counts as fixed for a reading too, so reading it
   changes no estimate.
 - Labels are compared exactly, and may be empty.
 - A margin that's NaN or infinite, even below 0, is `:not_finite`.
+- A count of 0 gives an empty table even if no draw could be rounded. But decimals outside -12 to 12
+  are refused whatever the count.
+- A value that's already a figure is never moved to keep a total.
