@@ -8,10 +8,12 @@ import ./core/covariance { checked_factor, shows_flaw }
 import ./core/equation { Equation }
 import ./core/evidence { Evidence, Fact }
 import ./core/fit { Fit }
+import ./core/grid { Decimals, Grid }
 import ./core/posterior { Solution, Unsolved }
 import ./core/prior { Prior }
 import ./core/reading { Reading }
 import ./core/refusal
+import ./core/rounding { Rounding, targets_of }
 import ./core/samples
 import ./core/tableau { Tableau }
 import ./core/variable { Variable, means_of }
@@ -324,6 +326,29 @@ pub fn Model.draw(self, edit rng: random.Rng, count: Size) -> Samples {
     rows.push(@current.variables.map(variable => variable.value_at(shocks)))
   }
 
+  Samples { names: @names, rows }
+}
+
+// Makes the same draws as `draw`, rounded to between -12 and 12 decimals. Observed values and
+// stated totals still hold. If it's refused, the generator is left as it was.
+pub fn Model.draw_rounded(self, edit rng: random.Rng, count: Size, decimals: Int) -> Samples
+    fails Refusal {
+  grid = Grid.new(Decimals.of(decimals) else fail :decimals_out_of_range)
+  if count == 0 { return @draw(edit rng, 0) }
+
+  for at, observed in @evidence.observed {
+    if observed is some(value) and grid.nearest(value) != value {
+      fail :observation_too_fine(@names[at])
+    }
+  }
+
+  targets = targets_of(@evidence, @prior, @exact.variables, @current.variables)
+  plan = Rounding { grid, targets, settled: @evidence.observed }
+  var advanced = copy rng, rows = List<List<F64>>()
+  plain = @draw(edit advanced, count)
+  for row in take plain.rows { rows.push(plan.round(row) else fail :totals_not_roundable) }
+
+  rng = advanced
   Samples { names: @names, rows }
 }
 

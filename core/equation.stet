@@ -72,6 +72,11 @@ pub fn Equation.substituting(self, observed: [F64?]) -> Equation {
   Equation { weights, value: @shortfall(known), known_size, least_size: @least_size }
 }
 
+// Returns the same equation, whose size is never less than it is in these means.
+pub fn Equation.keeping_size(self, prior: Prior, means: [F64]) -> Equation {
+  Equation { ..self, least_size: @size(prior, means) }
+}
+
 // Returns what the weighted sum of these means lacks. It's rounded only once.
 pub fn Equation.shortfall(self, means: [F64]) -> F64 {
   var excess = math.ExactSum.new()

@@ -143,8 +143,7 @@ pub fn Evidence.has_totals_left_by(
 ) -> Bool {
   exact_means = means_of(exact)
   @totals.all(total => {
-    left = total.substituting(@observed)
-    kept = Equation { ..left, least_size: left.size(prior, exact_means) }
+    kept = total.substituting(@observed).keeping_size(prior, exact_means)
     kept.holds(prior, means_of(moved)) and kept.is_steady(prior, moved)
   })
 }

@@ -17,6 +17,9 @@ pub type Refusal =
   | impossible(Combination)
   | contradiction(Conflict)
   | beyond_precision
+  | decimals_out_of_range
+  | observation_too_fine(Text)
+  | totals_not_roundable
 
 Refusal is Shown {
   fn text(self) -> Text {
@@ -35,6 +38,9 @@ Refusal is Shown {
       :contradiction(conflict) =>
         "the evidence says {conflict.stated}, but what's known already implies {conflict.implied}"
       :beyond_precision => "the numbers are too extreme to work with in 64-bit floats"
+      :decimals_out_of_range => "the number of decimals has to be from -12 to 12"
+      :observation_too_fine(name) => "{name} was observed with more decimals than were asked for"
+      :totals_not_roundable => "no way was found to round a draw and keep the stated totals"
     }
   }
 }
