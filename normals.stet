@@ -343,7 +343,7 @@ pub fn Model.draw_rounded(self, edit rng: random.Rng, count: Size, decimals: Int
   }
 
   targets = targets_of(@evidence, @prior, @exact.variables, @current.variables)
-  plan = Rounding { grid, targets, settled: @evidence.observed }
+  plan = Rounding.new(grid, @evidence.observed, targets)
   var advanced = copy rng, rows = List<List<F64>>()
   plain = @draw(edit advanced, count)
   for row in take plain.rows { rows.push(plan.round(row) else fail :totals_not_roundable) }

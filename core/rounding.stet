@@ -3,10 +3,15 @@ import ./equation { Equation }
 import ./evidence { Evidence }
 import ./grid { Grid }
 import ./prior { Prior }
+import ./search { Goal, choose_moves }
 import ./variable { Variable, means_of }
+import ./vector
 
 // A draw may miss a total by this many times what the means may.
 const draw_factor = 10.0
+
+// The search aims within this share of that. The rest is for the figures' own rounding to floats.
+const aimed_share = 0.99
 
 // A stated total, and how far a draw may miss it.
 pub data Target { total: Equation, allowance: F64 }
@@ -26,14 +31,68 @@ pub fn targets_of(
   })
 }
 
-pub data Rounding {
+pub type Rounding {
   grid: Grid,
-  targets: List<Target>,
   settled: List<F64?>,  // The figures of the variables that have the same one in every draw.
+  targets: List<Target>,
+  scaled: List<Scaled>,  // One for each target.
 }
 
-// Returns none if it finds no figures that meet every total.
+// A total's weights on the variables that aren't settled, divided by the largest.
+data Scaled { weights: List<F64>, largest: F64, is_whole: Bool }
+
+fn Scaled.new(total: Equation, settled: [F64?]) -> Scaled {
+  left = total.substituting(settled).weights
+  largest = if left.all(weight => weight == 0.0) { 1.0 } else { vector.largest_magnitude(left) }
+  weights = left.map(weight => weight / largest)
+  Scaled { largest, is_whole: weights.all(weight => weight == weight.round()), weights }
+}
+
+pub fn Rounding.new(grid: Grid, take settled: List<F64?>, take targets: List<Target>) -> Rounding {
+  Rounding {
+    grid,
+    scaled: targets.map(target => Scaled.new(target.total, settled)),
+    settled,
+    targets,
+  }
+}
+
+// Each value goes to its nearest figure, unless that breaks a total. Then some go to the figure on
+// their other side. Returns none if it finds no figures that meet every total.
 pub fn Rounding.round(self, row: [F64]) -> List<F64>? {
-  figures = List.filled_by(row.size, at => @settled[at] else @grid.nearest(row[at]))
-  if @targets.all(target => target.is_met_by(figures)) { figures } else { none }
+  var figures = List.filled_by(row.size, at => @settled[at] else @grid.nearest(row[at]))
+  if @meets_totals(figures) { return figures }
+
+  others = List.filled_by(row.size, at => {
+    @settled[at] else @grid.next_nearest(row[at]) else figures[at]
+  })
+
+  // A move costs the distance that it adds from the plain draw.
+  costs =
+    List.filled_by(row.size, at => (others[at] - row[at]).abs() - (figures[at] - row[at]).abs())
+  directions = List.filled_by(row.size, at => (others[at] - figures[at]).sign())
+  goals = List.filled_by(@targets.size, at => @goal(at, figures, directions))
+  for at, is_moved in try choose_moves(costs, goals) {
+    if is_moved { figures[at] = others[at] }
+  }
+
+  if @meets_totals(figures) { figures } else { none }
+}
+
+fn Rounding.meets_totals(self, figures: [F64]) -> Bool {
+  @targets.all(target => target.is_met_by(figures))
+}
+
+// Says what a total needs of the moves, in units. Each takes one figure a unit in its direction.
+fn Rounding.goal(self, at: Int, figures: [F64], directions: [F64]) -> Goal {
+  Scaled { weights, largest, is_whole } = @scaled[at]
+  needed = @targets[at].total.shortfall(figures) / largest / @grid.unit
+  room = aimed_share * @targets[at].allowance / largest / @grid.unit
+
+  // The search is only sure to be quick if the ends of a whole sum's range are whole too.
+  Goal {
+    weights: List.filled_by(weights.size, i => weights[i] * directions[i]),
+    low: if is_whole { (needed - room).ceil() } else { needed - room },
+    high: if is_whole { (needed + room).floor() } else { needed + room },
+  }
 }

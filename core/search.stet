@@ -15,7 +15,7 @@ const step_limit = 100_000
 pub data Goal { weights: List<F64>, low: F64, high: F64 }
 
 // Says whether to make each move, or returns none if there's no way or the steps run out. No cost
-// may be negative.
+// may be negative, except by rounding.
 pub fn choose_moves(costs: [F64], take goals: List<Goal>) -> List<Bool>? {
   if goals.any(goal => not (goal.low <= goal.high)) { return none }
 

@@ -1,0 +1,163 @@
+// Stated totals have to hold in rounded draws.
+import math
+import normals { Model }
+import random { Rng }
+import ./helpers { independent, independent_around, state }
+
+data Total { weights: List<F64>, value: F64 }
+
+fn given(take model: Model, totals: [Total]) -> Model {
+  var told = take model
+  for total in totals { state(edit told, total.weights, total.value) }
+  told
+}
+
+fn sum_where(size: Size, value: F64, is_in: fn(Int) -> Bool) -> Total {
+  Total { weights: List.filled_by(size, i => if is_in(i) { 1.0 } else { 0.0 }), value }
+}
+
+// Returns the rounded draws, having checked them against the plain ones. The totals have to add up
+// in decimals, which is more than their tolerance asks.
+fn expect_kept(model: Model, totals: [Total], count: Size, decimals: Int) -> List<List<F64>> {
+  var rng = random.new(1), plain_rng = random.new(1)
+  rows = model.draw_rounded(edit rng, count, decimals).rows
+  unit = F64.from_decimal(1, -decimals)
+  for at, plain in model.draw(edit plain_rng, count).rows {
+    for i, figure in rows[at] {
+      expect figure.decimal_digits() is some((digits, exponent))
+        and (figure.bits() == 0 or (digits != 0 and exponent >= -decimals))
+      expect (figure - plain[i]).abs() <= unit
+    }
+
+    for total in totals {
+      expect math.exact_dot(total.weights, rows[at]).is_near(total.value, 1e-3 * unit)
+    }
+  }
+
+  expect rng.stand_in() == plain_rng.stand_in()
+  rows
+}
+
+test "the values that are closest to a tie make up a total" {
+  totals = [sum_where(4, 100.0, i => i < 3)]
+  model = given(independent_around([33.4, 33.35, 33.25, 0.49], [1e-3; 4]), totals)
+  for row in expect_kept(model, totals, 20, 0) { expect row == [34.0, 33.0, 33.0, 0.0] }
+}
+
+test "a total holds beside an observed value and a reading" {
+  totals = [Total { weights: [1.0; 5], value: 3300.0 }]
+  var model = given(independent_around([600.0; 5], [200.0; 5]), totals)
+  model.observe("b", 700.0)
+  model.give_reading("flash", "c", 812.345, 30.0)
+  expect expect_kept(model, totals, 200, each(-2, 0, 2, 5)).all(row => row[1] == 700.0)
+}
+
+test "differences, averages and small whole weights hold" {
+  (weights, value) = each(
+    ([1.0, -1.0, -1.0, 1.0], 7.0),
+    ([1.0 / 3.0, 1.0 / 3.0, 1.0 / 3.0, 0.0], 10.0 / 3.0),
+    ([2.0, 1.0, -2.0, 1.0], 11.0),
+    ([0.1, 0.2, 0.1, 0.3], 1.3),
+  )
+
+  totals = [Total { weights, value }]
+  _ = expect_kept(given(independent([5.0; 4]), totals), totals, 300, each(0, 2))
+}
+
+test "the units of a total don't matter" {
+  scale = each(1e-200, 1e200)
+  scaled = given(independent([5.0; 4]), [Total { weights: [scale; 4], value: 7.0 * scale }])
+  _ = expect_kept(scaled, [Total { weights: [1.0; 4], value: 7.0 }], 100, 2)
+}
+
+// The cells are in 6 rows of 10, and the grand total follows from the others.
+fn table_totals(cell: F64) -> List<Total> {
+  List.filled_by(6, row => sum_where(60, 10.0 * cell, i => i / 10 == row))
+    + List.filled_by(10, column => sum_where(60, 6.0 * cell, i => i % 10 == column))
+    + [sum_where(60, 60.0 * cell, _ => true)]
+}
+
+// With the larger cells, each total's tolerance is a good part of a cent.
+test "a table's rows and columns all add up" {
+  (cell, spread) = each((100.25, 20.0), (1e8, 1e7))
+  totals = table_totals(cell)
+  _ = expect_kept(given(independent_around([cell; 60], [spread; 60]), totals), totals, 200, 2)
+}
+
+test "nested totals all add up" {
+  totals = [3, 6, 30, 60].flat_map(width => {
+    List.filled_by(60 / width, group => sum_where(60, F64(width), i => i / width == group))
+  })
+
+  _ = expect_kept(given(independent([20.0; 60]), totals), totals, 200, 0)
+}
+
+test "a miss that's within the tolerance moves nothing" {
+  model = given(independent([5.0; 3]), [Total { weights: [1.0; 3], value: 10.0 }])
+  var rng = random.new(1), plain_rng = random.new(1)
+  nearest = model.draw(edit plain_rng, 100).rows.map(row => row.map(value => nearest_to(value, 12)))
+  expect model.draw_rounded(edit rng, 100, 12).rows == nearest
+}
+
+fn nearest_to(value: F64, decimals: Int) -> F64 {
+  value.to_fixed(decimals).to_float() else panic("these are digits")
+}
+
+test "weights that no figures can meet are refused, and leave the generator alone" {
+  size = each(2, 60)
+  weights = List.filled_by(size, i => F64(i + 2).sqrt())
+  model = given(independent([5.0; 60][..size]), [Total { weights, value: 1.0 }])
+  var rng = random.new(1)
+  expect model.draw_rounded(edit rng, 3, 0) fails :totals_not_roundable
+  expect rng.stand_in() == random.new(1).stand_in()
+}
+
+// A slow model, which tries every way of rounding a row up or down to whole numbers.
+fn roundings(row: [F64], totals: [Total]) -> List<List<F64>> {
+  choices = List.filled_by(1 << row.size, bits => {
+    List.filled_by(row.size, i => if ((bits >> i) & 1) == 1 {
+      row[i].ceil()
+    } else {
+      row[i].floor()
+    })
+  })
+
+  choices.filter(choice => totals.all(total => math.dot(total.weights, choice) == total.value))
+}
+
+fn random_totals(edit rng: Rng, size: Size) -> List<Total> {
+  truth = List.filled_by(size, _ => F64(rng.between(-9, 9)))
+  largest = rng.between(1, 3)
+  List.filled_by(rng.between(1, 3), _ => {
+    weights = List.filled_by(size, _ => F64(rng.between(-largest, largest)))
+    Total { value: math.dot(weights, truth), weights }
+  })
+}
+
+test "a draw is the nearest if that adds up, and is refused only if nothing does" (seed: u32) {
+  var rng = random.new(seed)
+  totals = random_totals(edit rng, 7)
+  model = given(independent([5.0; 7]), totals)
+  for _ in 0..3 {
+    var plain_rng = copy rng
+    plain = model.draw(edit plain_rng, 1).rows[0]
+    ways = roundings(plain, totals)
+    if ways.is_empty() {
+      expect model.draw_rounded(edit rng, 1, 0) fails :totals_not_roundable
+      _ = model.draw(edit rng, 1)
+    } else {
+      row = model.draw_rounded(edit rng, 1, 0).rows[0]
+      nearest = plain.map(value => value.round())
+      expect ways.has(row)
+      expect row == nearest or not ways.has(nearest)
+    }
+  }
+}
+
+test "a seed repeats its rounded draws, however they're batched" {
+  model = given(independent([20.0; 60]), table_totals(3.0))
+  var whole = random.new(3), parts = random.new(3)
+  first = model.draw_rounded(edit parts, 2, 0).rows
+  second = model.draw_rounded(edit parts, 3, 0).rows
+  expect model.draw_rounded(edit whole, 5, 0).rows == first + second
+}
