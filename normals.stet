@@ -15,6 +15,7 @@ import ./core/reading { Reading }
 import ./core/refusal
 import ./core/rounding { Rounding, targets_of }
 import ./core/samples
+import ./core/settling { settle }
 import ./core/tableau { Tableau }
 import ./core/variable { Variable, means_of }
 import ./core/weighing { Weighed, can_weigh, keeps_determined, weigh }
@@ -343,10 +344,13 @@ pub fn Model.draw_rounded(self, edit rng: random.Rng, count: Size, decimals: Int
   }
 
   targets = targets_of(@evidence, @prior, @exact.variables, @current.variables)
-  plan = Rounding.new(grid, @evidence.observed, targets)
+  plan = Rounding.new(grid, settle(grid, @evidence.observed, targets, @current.variables), targets)
+  prices = List.filled(@names.size, 1.0)
   var advanced = copy rng, rows = List<List<F64>>()
   plain = @draw(edit advanced, count)
-  for row in take plain.rows { rows.push(plan.round(row) else fail :totals_not_roundable) }
+  for row in take plain.rows {
+    rows.push(plan.round(row, prices) else fail :totals_not_roundable)
+  }
 
   rng = advanced
   Samples { names: @names, rows }

@@ -58,8 +58,9 @@ pub fn Rounding.new(grid: Grid, take settled: List<F64?>, take targets: List<Tar
 }
 
 // Each value goes to its nearest figure, unless that breaks a total. Then some go to the figure on
-// their other side. Returns none if it finds no figures that meet every total.
-pub fn Rounding.round(self, row: [F64]) -> List<F64>? {
+// their other side. A move costs the distance that it adds, times that variable's price. Returns
+// none if it finds no figures that meet every total.
+pub fn Rounding.round(self, row: [F64], prices: [F64]) -> List<F64>? {
   var figures = List.filled_by(row.size, at => @settled[at] else @grid.nearest(row[at]))
   if @meets_totals(figures) { return figures }
 
@@ -67,9 +68,10 @@ pub fn Rounding.round(self, row: [F64]) -> List<F64>? {
     @settled[at] else @grid.next_nearest(row[at]) else figures[at]
   })
 
-  // A move costs the distance that it adds from the plain draw.
-  costs =
-    List.filled_by(row.size, at => (others[at] - row[at]).abs() - (figures[at] - row[at]).abs())
+  costs = List.filled_by(
+    row.size,
+    at => prices[at] * ((others[at] - row[at]).abs() - (figures[at] - row[at]).abs()),
+  )
   directions = List.filled_by(row.size, at => (others[at] - figures[at]).sign())
   goals = List.filled_by(@targets.size, at => @goal(at, figures, directions))
   for at, is_moved in try choose_moves(costs, goals) {

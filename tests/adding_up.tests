@@ -22,12 +22,15 @@ fn expect_kept(model: Model, totals: [Total], count: Size, decimals: Int) -> Lis
   var rng = random.new(1), plain_rng = random.new(1)
   rows = model.draw_rounded(edit rng, count, decimals).rows
   unit = F64.from_decimal(1, -decimals)
+  determined = model.determined().filter_map(name => model.names.find(name))
   for at, plain in model.draw(edit plain_rng, count).rows {
     for i, figure in rows[at] {
       expect figure.decimal_digits() is some((digits, exponent))
         and (figure.bits() == 0 or (digits != 0 and exponent >= -decimals))
       expect (figure - plain[i]).abs() <= unit
     }
+
+    for i in determined { expect rows[at][i].bits() == rows[0][i].bits() }
 
     for total in totals {
       expect math.exact_dot(total.weights, rows[at]).is_near(total.value, 1e-3 * unit)
@@ -160,4 +163,55 @@ test "a seed repeats its rounded draws, however they're batched" {
   first = model.draw_rounded(edit parts, 2, 0).rows
   second = model.draw_rounded(edit parts, 3, 0).rows
   expect model.draw_rounded(edit whole, 5, 0).rows == first + second
+}
+
+test "a constant keeps its nearest figure, and the free variables make up the total" {
+  totals = [Total { weights: [1.0; 3], value: 10.0 }]
+  model = given(independent_around([0.49, 4.25, 5.26], [0.0, 5.0, 5.0]), totals)
+  expect expect_kept(model, totals, 100, 0)[0][0] == 0.0
+}
+
+test "constants that make up a total by themselves move, the same way in every draw" {
+  totals = [sum_where(4, 1.0, i => i < 3), Total { weights: [1.0; 4], value: 8.0 }]
+  model = given(independent_around([0.4, 0.35, 0.25, 0.0], [0.0, 0.0, 0.0, 1.0]), totals)
+  expect expect_kept(model, totals, 5, 0)[0] == [1.0, 0.0, 0.0, 7.0]
+}
+
+test "constants move if the free variables couldn't always make up for them" {
+  totals = [Total { weights: [1.0; 5], value: 10.0 }]
+  model = given(independent_around([0.4, 0.45, 0.4, 4.4, 4.35], [0.0, 0.0, 0.0, 5.0, 5.0]), totals)
+  expect expect_kept(model, totals, 100, 0)[0][..3] == [0.0, 1.0, 0.0]
+}
+
+test "values that the totals fix between figures are refused" {
+  totals = [Total { weights: [1.0, 1.0], value: 100.0 }, Total { weights: [1.0, -1.0], value: 1.0 }]
+  model = given(independent([5.0; 2]), totals)
+  var rng = random.new(1)
+  expect model.draw_rounded(edit rng, 1, 0) fails :totals_not_roundable
+  expect model.draw_rounded(edit rng, 1, 1).rows == [[50.5, 49.5]]
+}
+
+// The truth adds up to a whole number over each of these ranges.
+fn nested_totals(edit rng: Rng, edit truth: [F64], start: Int, end: Int) -> List<Total> {
+  middle = rng.between(start, end)
+  inner = if end - start > 2 and start < middle < end {
+    nested_totals(edit rng, edit truth, start, middle)
+  } else {
+    []
+  }
+
+  sum = math.exact_sum(truth[start..end])
+  truth[end - 1] += sum.round() - sum
+  inner + [sum_where(truth.size, sum.round(), i => start <= i < end)]
+}
+
+test "nested totals are never refused, whatever constants are in them" (seed: u32) {
+  var rng = random.new(seed)
+  var truth = List.filled_by(20, _ => F64(rng.below(3)) + 0.3 + F64(rng.below(5)) / 20.0)
+  middle = rng.between(1, 19)
+  totals =
+    nested_totals(edit rng, edit truth, 0, middle) + nested_totals(edit rng, edit truth, middle, 20)
+  share = rng.float()
+  spreads = truth.map(_ => if rng.chance(share) { 0.0 } else { 3.0 })
+  _ = expect_kept(given(independent_around(truth, spreads), totals), totals, 20, 0)
 }
