@@ -1,4 +1,5 @@
 // Rounds whole draws, so that the exact evidence still holds in them.
+import math
 import ./equation { Equation }
 import ./evidence { Evidence }
 import ./grid { Grid }
@@ -10,13 +11,22 @@ import ./vector
 // A draw may miss a total by this many times what the means may.
 const draw_factor = 10.0
 
-// The search aims within this share of that. The rest is for the figures' own rounding to floats.
-const aimed_share = 0.99
+// A sum in floats is trusted within this share of that. The rest covers the sum's own rounding.
+const safe_share = 0.9
 
 // A stated total, and how far a draw may miss it.
 pub data Target { total: Equation, allowance: F64 }
 
-fn Target.is_met_by(self, row: [F64]) -> Bool { @total.shortfall(row).abs() <= @allowance }
+fn Target.is_met_by(self, row: [F64]) -> Bool {
+  @rough_shortfall(row).abs() <= safe_share * @allowance
+    or @total.shortfall(row).abs() <= @allowance
+}
+
+// Exact sums would take most of a rounded draw's time.
+fn Target.rough_shortfall(self, row: [F64]) -> F64 {
+  shortfall = @total.value - math.dot(@total.weights, row)
+  if shortfall.is_finite() { shortfall } else { @total.shortfall(row) }
+}
 
 // `exact` has the variables given the evidence, and `current` has them given the readings too.
 pub fn targets_of(
@@ -68,10 +78,10 @@ pub fn Rounding.round(self, row: [F64], prices: [F64]) -> List<F64>? {
     @settled[at] else @grid.next_nearest(row[at]) else figures[at]
   })
 
-  costs = List.filled_by(
-    row.size,
-    at => prices[at] * ((others[at] - row[at]).abs() - (figures[at] - row[at]).abs()),
-  )
+  costs = List.filled_by(row.size, at => {
+    prices[at] * ((others[at] - row[at]).abs() - (figures[at] - row[at]).abs())
+  })
+
   directions = List.filled_by(row.size, at => (others[at] - figures[at]).sign())
   goals = List.filled_by(@targets.size, at => @goal(at, figures, directions))
   for at, is_moved in try choose_moves(costs, goals) {
@@ -88,8 +98,8 @@ fn Rounding.meets_totals(self, figures: [F64]) -> Bool {
 // Says what a total needs of the moves, in units. Each takes one figure a unit in its direction.
 fn Rounding.goal(self, at: Int, figures: [F64], directions: [F64]) -> Goal {
   Scaled { weights, largest, is_whole } = @scaled[at]
-  needed = @targets[at].total.shortfall(figures) / largest / @grid.unit
-  room = aimed_share * @targets[at].allowance / largest / @grid.unit
+  needed = @targets[at].rough_shortfall(figures) / largest / @grid.unit
+  room = safe_share * @targets[at].allowance / largest / @grid.unit
 
   // The search is only sure to be quick if the ends of a whole sum's range are whole too.
   Goal {

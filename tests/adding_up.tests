@@ -215,3 +215,13 @@ test "nested totals are never refused, whatever constants are in them" (seed: u3
   spreads = truth.map(_ => if rng.chance(share) { 0.0 } else { 3.0 })
   _ = expect_kept(given(independent_around(truth, spreads), totals), totals, 20, 0)
 }
+
+test "a total holds even if adding it up in floats would overflow" {
+  totals = [
+    Total { weights: [1.0, -1.0, 1.0, -1.0, 1.0, 0.0, 0.0, 0.0], value: 1e308 },
+    sum_where(8, 10.0, i => i >= 5),
+  ]
+  spreads = [0.0, 0.0, 0.0, 0.0, 0.0, 5.0, 5.0, 5.0]
+  model = independent_around([1e308, -1e308, 1e308, 1e308, -1e308, 0.0, 0.0, 0.0], spreads)
+  _ = expect_kept(given(model, totals), totals, 20, 0)
+}
