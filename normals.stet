@@ -13,7 +13,7 @@ import ./core/posterior { Solution, Unsolved }
 import ./core/prior { Prior }
 import ./core/reading { Reading }
 import ./core/refusal
-import ./core/rounding { Rounding, targets_of }
+import ./core/rounding { Rounding, Target, are_roundings, is_row_rounding, targets_of }
 import ./core/samples
 import ./core/settling { settle }
 import ./core/tableau { Tableau }
@@ -309,6 +309,7 @@ pub fn Model.determined(self) -> List<Text> {
 // Makes `count` independent draws of all the variables.
 pub fn Model.draw(self, edit rng: random.Rng, count: Size) -> Samples {
   claim result.names == @names and result.rows.size == count
+  claim if count == 0 { identical(rng, old rng) }
   claim every row in result.rows {
     every at, name in @names {
       if @observation(name) is some(value) { identical(row[at], value) }
@@ -334,8 +335,48 @@ pub fn Model.draw(self, edit rng: random.Rng, count: Size) -> Samples {
 // stated totals still hold. If it's refused, the generator is left as it was.
 pub fn Model.draw_rounded(self, edit rng: random.Rng, count: Size, decimals: Int) -> Samples
     fails Refusal {
+  claim if fails { identical(rng, old rng) }
+  claim (fails :decimals_out_of_range) == not (-12 <= decimals <= 12)
+  claim if -12 <= decimals <= 12 and count == 0 { succeeds }
+  claim if -12 <= decimals <= 12
+      and @evidence.totals.is_empty()
+      and (every observed in @evidence.observed { observed is none }) {
+    succeeds
+  }
+
+  claim if succeeds { result.names == @names and result.rows.size == count }
+  claim if succeeds {
+    every row in result.rows {
+      every at, name in @names {
+        if @observation(name) is some(value) { identical(row[at], value) }
+      }
+    }
+  }
+
+  claim if succeeds {
+    every row in result.rows {
+      every at, variable in @current.variables {
+        if variable.is_determined() { identical(row[at], result.rows[0][at]) }
+      }
+    }
+  }
+
+  claim if succeeds {
+    every row in result.rows {
+      every at, total in @evidence.totals {
+        Target { total, allowance: @targets()[at].allowance }.is_met_by(row)
+      }
+    }
+  }
+
+  claim if succeeds {
+    (plain, advanced) = @draw_ahead(old rng, count)
+    identical(rng, advanced) and are_roundings(result, plain, decimals)
+  }
+
   grid = Grid.new(Decimals.of(decimals) else fail :decimals_out_of_range)
-  if count == 0 { return @draw(edit rng, 0) }
+  (plain, advanced) = @draw_ahead(rng, count)
+  if count == 0 { return plain }
 
   for at, observed in @evidence.observed {
     if observed is some(value) and grid.nearest(value) != value {
@@ -343,12 +384,14 @@ pub fn Model.draw_rounded(self, edit rng: random.Rng, count: Size, decimals: Int
     }
   }
 
-  targets = targets_of(@evidence, @prior, @exact.variables, @current.variables)
+  targets = @targets()
   plan = Rounding.new(grid, settle(grid, @evidence.observed, targets, @current.variables), targets)
   prices = List.filled(@names.size, 1.0)
-  var advanced = copy rng, rows = List<List<F64>>()
-  plain = @draw(edit advanced, count)
-  for row in take plain.rows {
+  var rows = List<List<F64>>()
+  for done, row in plain.rows {
+    invariant rows.size == done
+    invariant every draw, figures in rows { is_row_rounding(grid, figures, plain.rows[draw]) }
+
     rows.push(plan.round(row, prices) else fail :totals_not_roundable)
   }
 
@@ -416,6 +459,17 @@ spec fn are_weights_of(weights: [F64], terms: [(Text, F64)], names: [Text]) -> B
       (every term in terms { term.0 != name or weights[at] == term.1 })
         and (weights[at] == 0.0 or any term in terms { term.0 == name })
     }
+}
+
+// Returns the plain draws, and the generator as they would leave it.
+fn Model.draw_ahead(self, rng: random.Rng, count: Size) -> (Samples, random.Rng) {
+  var advanced = copy rng
+  plain = @draw(edit advanced, count)
+  (plain, advanced)
+}
+
+fn Model.targets(self) -> List<Target> {
+  targets_of(@evidence, @prior, @exact.variables, @current.variables)
 }
 
 fn Model.position(self, name: Str) -> Int fails Refusal {

@@ -1,6 +1,7 @@
 // Rules that span several calls, in the terms that a caller sees. This file is only here for its
 // proofs, and the package's users can't import it.
 import random
+import ./core/rounding { are_roundings }
 import ./normals { Model }
 
 pub type Statement =
@@ -78,6 +79,21 @@ pub fn tell_both(edit model: Model, edit other: Model, statement: Statement) -> 
   claim if result.0 == result.1 { model.has_evidence_of(other) }
 
   (outcome_of(edit model, statement), outcome_of(edit other, statement))
+}
+
+// Rounded draws are the plain ones for the same seed, and leave the generator in the same state.
+pub fn draw_both_ways(
+  model: Model,
+  rng: random.Rng,
+  count: Size,
+  decimals: Int,
+) -> ProofOnly<Bool> {
+  claim if succeeds { result }
+
+  var plain_rng = copy rng, rounded_rng = copy rng
+  plain = model.draw(edit plain_rng, count)
+  rounded = model.draw_rounded(edit rounded_rng, count, decimals)
+  proof_only(identical(rounded_rng, plain_rng) and are_roundings(rounded, plain, decimals))
 }
 
 fn outcome_of(edit model: Model, statement: Statement) -> Outcome {

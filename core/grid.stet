@@ -27,6 +27,10 @@ pub fn Grid.next_nearest(self, value: F64) -> F64? {
   if 0.0 < (figure - value).abs() < @unit { figure } else { none }
 }
 
+pub spec fn Grid.is_rounding(self, figure: F64, value: F64) -> Bool {
+  identical(figure, @nearest(value)) or identical(some(figure), @next_nearest(value))
+}
+
 // A scaled value is rounded, and could land on a tie that the value isn't at. So that only finds
 // the units below it, and `mul_add` gives what's left over exactly.
 fn Grid.nearest_units(self, value: F64) -> F64? {

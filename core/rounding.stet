@@ -2,8 +2,9 @@
 import math
 import ./equation { Equation }
 import ./evidence { Evidence }
-import ./grid { Grid }
+import ./grid { Decimals, Grid }
 import ./prior { Prior }
+import ./samples { Samples }
 import ./search { Goal, choose_moves }
 import ./variable { Variable, means_of }
 import ./vector
@@ -17,7 +18,7 @@ const safe_share = 0.9
 // A stated total, and how far a draw may miss it.
 pub data Target { total: Equation, allowance: F64 }
 
-fn Target.is_met_by(self, row: [F64]) -> Bool {
+pub fn Target.is_met_by(self, row: [F64]) -> Bool {
   @rough_shortfall(row).abs() <= safe_share * @allowance
     or @total.shortfall(row).abs() <= @allowance
 }
@@ -71,6 +72,17 @@ pub fn Rounding.new(grid: Grid, take settled: List<F64?>, take targets: List<Tar
 // their other side. A move costs the distance that it adds, times that variable's price. Returns
 // none if it finds no figures that meet every total.
 pub fn Rounding.round(self, row: [F64], prices: [F64]) -> List<F64>? {
+  claim if @targets.is_empty() { result is not none }
+  claim if result is some(figures) {
+    figures.size == row.size and @meets_totals(figures) and every at, figure in figures {
+      if @settled[at] is some(kept) {
+        identical(figure, kept)
+      } else {
+        @grid.is_rounding(figure, row[at])
+      }
+    }
+  }
+
   var figures = List.filled_by(row.size, at => @settled[at] else @grid.nearest(row[at]))
   if @meets_totals(figures) { return figures }
 
@@ -106,5 +118,20 @@ fn Rounding.goal(self, at: Int, figures: [F64], directions: [F64]) -> Goal {
     weights: List.filled_by(weights.size, i => weights[i] * directions[i]),
     low: if is_whole { (needed - room).ceil() } else { needed - room },
     high: if is_whole { (needed + room).floor() } else { needed + room },
+  }
+}
+
+pub spec fn are_roundings(rounded: Samples, plain: Samples, decimals: Int) -> Bool {
+  checked = Decimals.of(decimals) else return false
+  rounded.rows.size == plain.rows.size and every draw, row in rounded.rows {
+    is_row_rounding(Grid.new(checked), row, plain.rows[draw])
+  }
+}
+
+// Each value is the figure on one side of the plain one, or is a plain one that's a figure already.
+pub spec fn is_row_rounding(grid: Grid, figures: [F64], row: [F64]) -> Bool {
+  figures.size == row.size and every at, value in row {
+    grid.is_rounding(figures[at], value)
+      or (identical(figures[at], value) and grid.nearest(value) == value)
   }
 }

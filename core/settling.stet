@@ -20,6 +20,19 @@ pub fn settle(
   targets: [Target],
   variables: [Variable],
 ) -> List<F64?> {
+  claim result.size == variables.size and every at, variable in variables {
+    if result[at] is some(figure) {
+      variable.is_determined()
+        and if observed[at] is some(value) {
+          identical(figure, value)
+        } else {
+          grid.is_rounding(figure, variable.mean)
+        }
+    } else {
+      not variable.is_determined()
+    }
+  }
+
   figures = rounded_means(grid, observed, targets, variables)
     else variables.map(variable => grid.nearest(variable.mean))
 
