@@ -390,6 +390,7 @@ pub fn Model.draw_rounded(self, edit rng: random.Rng, count: Size, decimals: Int
   var rows = List<List<F64>>()
   for done, row in plain.rows {
     invariant rows.size == done
+    // Each row so far is its own plain draw, rounded.
     invariant every draw, figures in rows { is_row_rounding(grid, figures, plain.rows[draw]) }
 
     rows.push(plan.round(row, prices) else fail :totals_not_roundable)

@@ -3,6 +3,9 @@ import math
 import normals { Model }
 import random { Rng }
 import ./helpers { independent, independent_around, state }
+import ./world { Statement, World }
+
+type Decimals = Int where -12 <= it <= 12
 
 data Total { weights: List<F64>, value: F64 }
 
@@ -16,6 +19,20 @@ fn sum_where(size: Size, value: F64, is_in: fn(Int) -> Bool) -> Total {
   Total { weights: List.filled_by(size, i => if is_in(i) { 1.0 } else { 0.0 }), value }
 }
 
+// Only an observed value may be -0.
+fn expect_figures(row: [F64], plain: [F64], decimals: Int, observed: [Int] = []) {
+  for i, figure in row {
+    expect figure == 0.0 or (figure.decimal_digits() is some((_, power)) and power >= -decimals)
+    if observed.has(i) {
+      expect figure.bits() == plain[i].bits()
+    } else {
+      expect figure != 0.0 or figure.bits() == 0
+    }
+
+    expect (figure - plain[i]).abs() <= F64.from_decimal(1, -decimals)
+  }
+}
+
 // Returns the rounded draws, having checked them against the plain ones. The totals have to add up
 // in decimals, which is more than their tolerance asks.
 fn expect_kept(model: Model, totals: [Total], count: Size, decimals: Int) -> List<List<F64>> {
@@ -24,12 +41,7 @@ fn expect_kept(model: Model, totals: [Total], count: Size, decimals: Int) -> Lis
   unit = F64.from_decimal(1, -decimals)
   determined = model.determined().filter_map(name => model.names.find(name))
   for at, plain in model.draw(edit plain_rng, count).rows {
-    for i, figure in rows[at] {
-      expect figure.decimal_digits() is some((digits, exponent))
-        and (figure.bits() == 0 or (digits != 0 and exponent >= -decimals))
-      expect (figure - plain[i]).abs() <= unit
-    }
-
+    expect_figures(rows[at], plain, decimals)
     for i in determined { expect rows[at][i].bits() == rows[0][i].bits() }
 
     for total in totals {
@@ -224,4 +236,36 @@ test "a total holds even if adding it up in floats would overflow" {
   spreads = [0.0, 0.0, 0.0, 0.0, 0.0, 5.0, 5.0, 5.0]
   model = independent_around([1e308, -1e308, 1e308, 1e308, -1e308, 0.0, 0.0, 0.0], spreads)
   _ = expect_kept(given(model, totals), totals, 20, 0)
+}
+
+// The weights and the units are arbitrary floats, so most coarse decimals are refused.
+test "any problem is either refused, or rounded within README.md's tolerance" (
+  seed: u32,
+  decimals: Decimals,
+) {
+  var rng = random.new(seed)
+  world = World.with_sums(edit rng, rng.between(2, 8), 2)
+  var model = world.model(), told = List<Statement>()
+  for _ in 0..rng.between(1, 3) {
+    told.push(world.true_statement(edit rng, told))
+    world.tell(edit model, told[told.size - 1])
+  }
+
+  observed = told.filter_map(statement => world.observation(statement)).map(((i, _)) => i)
+  var plain_rng = copy rng
+  samples = model.draw_rounded(edit rng, 3, decimals) catch reason {
+    expect reason is :totals_not_roundable | :observation_too_fine(_)
+    expect rng.stand_in() == plain_rng.stand_in()
+    return
+  }
+
+  for at, plain in model.draw(edit plain_rng, 3).rows {
+    row = samples.rows[at]
+    expect_figures(row, plain, decimals, observed)
+    for statement in told {
+      weights = world.terms(statement.weights).map(((_, weight)) => weight)
+      tolerance = 10.0 * world.tolerance_of(statement, model, told)
+      expect math.exact_dot(weights, row).is_near(F64(statement.total), tolerance)
+    }
+  }
 }
