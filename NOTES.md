@@ -66,3 +66,4 @@ draws too.
 - A count of 0 gives an empty table even if no draw could be rounded. But decimals outside -12 to 12
   are refused whatever the count.
 - A value that's already a figure is never moved to keep a total.
+- If several observed values have too many decimals, the refusal names the first in the model's order.
