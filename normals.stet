@@ -388,10 +388,12 @@ pub fn Model.draw_rounded(self, edit rng: random.Rng, count: Size, decimals: Int
   plan = Rounding.new(grid, settle(grid, @evidence.observed, targets, @current.variables), targets)
   prices = List.filled(@names.size, 1.0)
   var rows = List<List<F64>>()
-  for done, row in plain.rows {
+  spec plain_rows = plain.rows
+  for done, row in take plain.rows {
     invariant rows.size == done
+
     // Each row so far is its own plain draw, rounded.
-    invariant every draw, figures in rows { is_row_rounding(grid, figures, plain.rows[draw]) }
+    invariant every draw, figures in rows { is_row_rounding(grid, figures, plain_rows[draw]) }
 
     rows.push(plan.round(row, prices) else fail :totals_not_roundable)
   }
