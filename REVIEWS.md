@@ -92,3 +92,79 @@ README.md or NOTES.md allows each of these, but each could hurt a user.
 - The bound on the tolerance that a total keeps leaves out what it keeps when there are readings.
 
 README.md now says each of these.
+
+## 2027-01-08, at bc71f6f
+A second review of the same code, so the bugs above still stand. I looked at larger problems with a
+regular structure, at unknowns, and at constants in nested totals. I called the package from a
+separate program, and compared it with the textbook formulas in 160 digits. Variables are
+independent unless a covariance is given.
+
+What I tried, with nothing wrong beyond what's listed below:
+- 4,000 problems of 36 to 60 variables with overlapping sums, and 19 rolling patterns, as readings
+  and as exact totals. Only readings in a repeating pattern went wrong (bug 1).
+- 6,000 mixes of unknowns, singular covariances, readings and withdrawals, with their surprises, and
+  20,000 networks of unknown flows that balance (gaps 1 and 2).
+- 150,000 small problems full of zeros and ties, with decimal weights.
+- 8,000 smooth curves with true evidence and readings. None was refused (but see gap 4).
+- 1,500 covariances from too little data with a strong common factor, and valid ones that are badly
+  conditioned. None was refused. Impossible ones of up to 400 variables were refused at once.
+- Nearly 20,000 rounded problems with constants in nested totals, and tables made wholly of ties.
+  100,000 rounded draws with rolling sums, running totals, trees or tables took under 1.5 s.
+- 200 readings beside up to 50 totals, which took under half a second. README.md's examples, and
+  odd labels.
+
+### Bugs, worst first
+**1. Readings of a rolling sum give wrong answers without warning, or are refused.**
+- Input: x0 to x50 have means of 100 and variances of 100. For each t from 0 to 47, in that order,
+  read x[t] + x[t+1] + x[t+3] as 305 with margin 1, under a label of its own.
+- Right answer: x50 is 101.13 ± 7.33, and every surprise is under 0.2. Exact fractions give that
+  estimate, and the program gives both if the same readings come in reverse. Rule 6 says that order
+  doesn't matter. The margins are a tenth of the spreads, far from any limit in README.md.
+- What it did: every reading is accepted, and x50 is 112.90 ± 10, in its draws too. In the report, the
+  surprises for t = 44 and 47 are NaN, and for t = 46 it's -Infinity.
+- With 60 variables, the reading for t = 48 is `:beyond_precision`, though all 57 work in reverse. If
+  x30 is first read as 100 with margin 0.1, all 57 are accepted, and withdrawing that first reading is
+  then `:beyond_precision`. No reading there is wild: the largest surprise is 2.
+- The error grows with the length of the run. With 42 variables a spread is off by 0.002. It isn't
+  only this pattern, or equal spreads: 22 of the 4,000 problems above were refused or off by over
+  0.001. Readings of x[t] - x[t+1] - x[t+2] are refused from the 39th, and those of
+  x[t] - x[t+1] - x[t+2] - x[t+3] from the 31st.
+
+**2. A grand total that says nothing new sends a constant of 10.25 to 11.**
+- Input: four departments each have a constant fee of 10.25, and then two lines with means of 50 and
+  variances of 25. State that each department adds up to 110, and that all 12 variables add up to
+  440. With seed 1, ask for one draw to 0 decimals.
+- Right answer: (10, 51, 49, 10, 52, 48, 10, 56, 44, 10, 49, 51), which is what it gives without the
+  grand total, and which adds up to 440. README.md says that a determined variable gets the nearest
+  figure "unless a total needs the other".
+- What it did: the row begins (11, 51, 48), and the first fee is 11 in every draw. Three fees of 10.4,
+  or five of 10.2, do the same. Unlike the first review's bug 3, these are nowhere near a tie.
+
+**3. Such a grand total can also get nested sums refused.**
+- Input: nine departments as above, with fees of 9.9, each add up to 110. A tenth has four constants
+  of 0.48 and then two such lines, and adds up to 102. State that all 33 variables add up to 1,092.
+  With seed 1, ask for one draw to 0 decimals.
+- Right answer: a row. Without the grand total it gives 10,000 rows, and each adds up to 1,092.
+  README.md says that nested sums can be kept, and excepts only totals that cross or that have
+  unequal weights.
+- What it did: `:totals_not_roundable`, as for 91 of the seeds from 1 to 100. I built this case by
+  hand, and none of my random nested problems was refused.
+
+### For the owner to decide
+README.md allows each of these, but each could hurt a user.
+1. **Balances of unknown flows give wrong answers, and are never refused,** since a total of 0 is let
+   through. Let a, b and c be unknown (0 ± 1e15), with d at 50 ± 10 and e at 40 ± 10. State
+   a - b - c = 0 and b + c - d - e = 0. Then a is listed as determined, at 90 ± 0, where it's
+   90 ± 14.1. Observing a = 100 is accepted, and leaves d + e at 90. With four unknowns stated to be
+   equal in a chain, the first can be observed as 100 and the last as 900. With spreads of 1e9, both
+   come out right. You've settled that two unknowns keep their limit, but README.md also suggests
+   1e15 for "unknown", and a balance is a likely place for several.
+2. **One unknown is enough to get an ordinary total refused.** With means of 0 and spreads of 1e15,
+   1,000 and 10, a total of 50 is `:beyond_precision`. With 1e9 for the unknown, it works. That follows
+   from the limit in README.md, which is given only under "Two unknowns in one total".
+3. **Thousands of readings are slow to give.** With 60 variables, 1,000 take 6 s and 3,000 take 56 s,
+   though one withdrawal among those 3,000 takes 0.04 s. There's no way to give several at once.
+4. **A variable can have two spreads.** On 12 of the smooth curves, `spread(x)` and
+   `estimate_total([x])` differed by over 1e-4 of the starting spread. In one, they were 0.158 and
+   0.133, where the true spread was 0.0009 and the starting one 10. README.md warns that extrapolating
+   on such a curve magnifies errors, but not that these two can disagree.
