@@ -178,3 +178,73 @@ fn compare_flows(seed: Int, size: Size) {
 test "readings of unknown flows that balance agree with the exact model" (seed: u32, size: Few) {
   compare_flows(seed, size)
 }
+
+// Independent variables, whose spreads are all alike, or slowly rise or fall.
+fn independent_world(edit rng: Rng, size: Size) -> World {
+  slope = rng.between(-1, 1)
+  spreads = List.filled_by(size, i => 100 + slope * i)
+  World {
+    means: List.filled(size, 100),
+    covariance: List.filled_by(size, i => {
+      List.filled_by(size, j => if i == j { spreads[i] * spreads[i] } else { 0 })
+    }),
+    truth: spreads.map(spread => 100 + rng.between(-spread, spread)),
+    units: List.filled(size, 1.0),
+  }
+}
+
+// Returns a pattern of weights at each place where it fits, forward, backward or shuffled. Solving
+// such sums one after another can multiply an error at every step.
+fn chain(edit rng: Rng, size: Size) -> List<List<Int>> {
+  pattern = List.filled_by(rng.between(3, 7), _ => [-1, -1, 0, 1, 1][rng.below(5)])
+  var sums = List.filled_by(size - pattern.size + 1, start => {
+    List.filled_by(size, i => pattern.get(i - start) else 0)
+  })
+
+  match rng.below(5) {
+    0 => rng.shuffle(edit sums)
+    1 | 2 => sums.reverse()
+    else => {}
+  }
+
+  sums
+}
+
+// None, half or all of the sums are exact totals, and the rest are readings.
+fn compare_chain(seed: Int, size: Size) {
+  var rng = random.new(seed)
+  world = independent_world(edit rng, size)
+  exact_share = [0.0, 0.0, 0.5, 1.0][rng.below(4)]
+  scale = 10.pow(rng.below(4))
+  var story = Story { world }, model = world.model()
+  for weights in chain(edit rng, size) {
+    sum = world.truth_about(weights)
+    if rng.chance(exact_share) {
+      world.tell(edit model, sum)
+      story.told.push(sum)
+    } else {
+      value = scale * sum.total + rng.between(-3, 3)
+      story.give(
+        edit model,
+        Given { weights: weights.map(each => scale * each), value, margin: 1 },
+        1.0,
+      )
+    }
+  }
+
+  // This is the only reading, if the whole chain is exact.
+  story.give(
+    edit model,
+    Given { weights: List.filled(size, 1), value: 100 * size, margin: 50 },
+    1.0,
+  )
+  story.expect_agreement(model, 1e-6, 1e-9, List.filled(size, 1))
+  expect_draws_obey(world, model, story.told, edit rng)
+  expect model.report().all(line => line.surprise.is_finite())
+  story.expect_report(model, rng.below(story.readings.size), 1e-6, 1e-9)
+}
+
+test "long chains of readings and totals agree with the exact model, in any order" {
+  set_time_limit(120s)
+  compare_chain(each(0..24), 60)
+}
