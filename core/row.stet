@@ -46,6 +46,16 @@ pub fn Row.largest_in(self, columns: [Int]) -> (Int, F64)? {
   if largest > 0.0 { (best, largest) } else { none }
 }
 
+// The same, if it's over the limit. Most rows have no such entry in any column, which is quick to
+// see.
+pub fn Row.largest_over(self, limit: F64, columns: [Int]) -> (Int, F64)? {
+  if @count_over(limit) == 0 { return none }
+  (column, size) = try @largest_in(columns)
+  if size > limit { (column, size) } else { none }
+}
+
+simd fn Row.count_over(self, limit: F64) -> Int { @entries.count(entry => entry.abs() > limit) }
+
 // Returns what a column stands for, once this row has taken its place.
 pub fn Row.solved_for(self, column: Int) -> Row {
   pivot = @entries[column]

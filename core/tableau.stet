@@ -4,6 +4,10 @@
 //
 // A reading's sum, in margins, takes a shock's place too if it says more than that shock's prior
 // does. So every column that's left has a spread of about 1, and no reading has a large entry.
+//
+// Along a chain of sums, the entries of the rows that have no column can still grow exponentially.
+// So as soon as one is too large, its row takes that column. Each such exchange multiplies the
+// determinant of the rows that have columns by that entry, so they can't go round in a circle.
 import ./elimination { Source }
 import ./equation { Equation }
 import ./posterior { Solution }
@@ -11,6 +15,9 @@ import ./prior { Prior }
 import ./reading { Reading }
 import ./row { Row, weighted_sum }
 import ./vector
+
+// The fit loses digits with the square of the largest entry. A lower limit takes more exchanges.
+const entry_limit = 8.0
 
 pub data Tableau {
   width: Size,
@@ -53,15 +60,7 @@ pub fn Tableau.new(prior: Prior, exact: Solution, readings: [Reading]) -> Tablea
   }
 
   for at, step in exact.steps { tableau.hold_still(equations[at], step.source) }
-  for _ in 0..tableau.open.size {
-    next = tableau.strongest_reading() else break
-    tableau.exchange(next.column, tableau.readings[next.reading].solved_for(next.column))
-
-    // The exchange gives this too, unless one of its multipliers underflows.
-    tableau.readings[next.reading] = Row.of(vector.along_axis(width, next.column, 1.0))
-    tableau.taken.push(next)
-  }
-
+  while tableau.strongest_reading() is some(next) { tableau.seat_reading(next) }
   tableau
 }
 
@@ -71,14 +70,51 @@ fn Tableau.hold_still(edit self, equation: Equation, source: Source) {
   (column, unit) = row.largest_in(if source is :freedom { @open } else { @doubts }) else return
   @exchange(column, row.divided_by(unit).solved_for(column))
   @held.push(Held { column, equation, unit })
+  @seat_large_shocks()
 }
 
-// Finds the largest entry that any reading has for a shock, if it's over 1. As with exact evidence,
-// what's within a relation's doubt isn't freedom, so this clears it.
+fn Tableau.seat_reading(edit self, next: Taken) {
+  @exchange(next.column, @readings[next.reading].solved_for(next.column))
+
+  // The exchange gives this too, unless one of its multipliers underflows.
+  @readings[next.reading] = Row.of(vector.along_axis(@width, next.column, 1.0))
+  @taken.push(next)
+  @seat_large_shocks()
+}
+
+// Every other row is a sum of the shocks' rows, so this keeps its entries from growing too.
+fn Tableau.seat_large_shocks(edit self) {
+  while @largest_shock() is some((shock, column)) {
+    @exchange(column, @shocks[shock].solved_for(column))
+    @shocks[shock] = Row.of(vector.along_axis(@width, column, 1.0))
+    @open.push(column)
+  }
+}
+
+// Finds the shock and the free column with the largest entry, if that's over the limit.
+fn Tableau.largest_shock(self) -> (Int, Int)? {
+  columns = @free_columns()
+  var best: (Int, Int)? = none, largest = entry_limit
+  for shock, row in @shocks {
+    (column, size) = row.largest_over(largest, columns) else continue
+    (best, largest) = ((shock, column), size)
+  }
+
+  best
+}
+
+// Finds the largest entry that any reading has, of those that are over 1 for a shock or over the
+// limit for another reading. As with exact evidence, what's within a relation's doubt isn't
+// freedom, so this clears it.
 fn Tableau.strongest_reading(edit self) -> Taken? {
+  taken = @taken.map(each => each.column)
   var best: Taken? = none, largest = 1.0
   for reading in 0..@readings.size {
     edit row = @readings[reading]
+    if row.largest_over(max(largest, entry_limit), taken) is some((column, size)) {
+      (best, largest) = (Taken { column, reading }, size)
+    }
+
     (column, size) = row.largest_in(@open) else continue
     if row.largest_in(@doubts) is some((_, doubt)) and size < doubt {
       for at in @open { row.clear(at) }
@@ -98,6 +134,7 @@ pub fn Tableau.exchange(edit self, column: Int, meaning: Row) {
   for edit row in @equations { row.substitute(column, meaning) }
   @open.retain(at => at != column)
   @doubts.retain(at => at != column)
+  @taken.retain(each => each.column != column)
 }
 
 // Returns the columns that vary.
