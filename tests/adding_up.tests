@@ -269,3 +269,51 @@ test "any problem is either refused, or rounded within README.md's tolerance" (
     }
   }
 }
+
+// The figures are whole numbers of units, so Ints add them up exactly.
+fn units_in(figure: F64, decimals: Int) -> Int {
+  (digits, power) = figure.decimal_digits() else panic("it's finite")
+  if digits == 0 { 0 } else { digits * 10.pow(power + decimals) }
+}
+
+fn expect_sums(model: Model, count: Size, decimals: Int, units: Int) {
+  for row in expect_kept(model, [], count, decimals) {
+    expect row.sum(figure => units_in(figure, decimals)) == units
+  }
+}
+
+fn with_unknown(total: F64) -> Model {
+  model = independent_around([0.0, 30_000.0, 40_000.0], [1e15, 1000.0, 1000.0])
+  given(model, [Total { weights: [1.0; 3], value: total }])
+}
+
+test "a total with an unknown adds up exactly" {
+  model = with_unknown(100_000.0)
+  expect expect_kept(model, [], 3, 0)[2] == [28_570.0, 29_682.0, 41_748.0]
+  expect_sums(model, 2000, 0, 100_000)
+  expect_sums(model, 2000, 2, 10_000_000)
+}
+
+test "a total that's between figures is refused, whatever its tolerance" {
+  (total, decimals) = each((100_004.0, -1), (100_000.000001, 2), (100_000.0, -6))
+  var rng = random.new(1)
+  expect with_unknown(total).draw_rounded(edit rng, 1, decimals) fails :totals_not_roundable
+}
+
+test "billions add up to the cent" {
+  three = independent_around([3e9, 2e9, 1e9], [5e8; 3])
+  expect_sums(given(three, [sum_where(3, 6e9, _ => true)]), 10_000, 2, 600_000_000_000)
+  many = independent_around([1e9; 24], [1e8; 24])
+  expect_sums(given(many, [sum_where(24, 24e9, _ => true)]), 1000, 2, 2_400_000_000_000)
+}
+
+test "a value that's off only by float rounding counts as the figure meant" {
+  (value, cents) = each(
+    (0.1 + 0.2, 30),
+    (0.1 + 0.2 - 0.3, 0),
+    (1000.1 - 1000.0, 10),
+    (99.9999999999986, 10_000),  // This is 0.1, added up 1,000 times.
+  )
+
+  expect_sums(given(independent([1.0; 2]), [sum_where(2, value, _ => true)]), 1000, 2, cents)
+}
