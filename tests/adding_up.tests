@@ -317,3 +317,46 @@ test "a value that's off only by float rounding counts as the figure meant" {
 
   expect_sums(given(independent([1.0; 2]), [sum_where(2, value, _ => true)]), 1000, 2, cents)
 }
+
+type Digits = Int where 1 <= it <= 13
+
+// The weights are whole numbers times any scale, the row's figures have up to 13 digits together,
+// and one variable may be unknown. The value may be some tenths of a step from any that figures
+// could have.
+test "a simple total adds up exactly in any row that's given, and a plain sum is given" (
+  seed: u32,
+  decimals: Decimals,
+  digits: Digits,
+) {
+  var rng = random.new(seed)
+  size = rng.between(2, 20)
+  largest = [1, 3, 10][rng.below(3)]
+  wholes = List.filled_by(size, _ => rng.between(1, largest) * (2 * rng.below(2) - 1))
+  share = max(10.pow(digits) / size, 2)
+  truth = List.filled_by(size, _ => rng.between(6 * share / 10, 8 * share / 10))
+  var steps = 0
+  for i, whole in wholes { steps += whole * truth[i] }
+
+  var spreads = List.filled(size, F64.from_decimal(share, -decimals - 4))
+  if rng.chance(0.5) { spreads[0] *= 1e12 }
+  tenths = if rng.chance(0.3) { rng.between(2, 8) } else { 0 }
+  scale = [1.0, 0.1, 1.0 / 3.0, (20.0 * rng.normal()).exp()][rng.below(4)]
+  total = Total {
+    weights: wholes.map(whole => scale * F64(whole)),
+    value: scale * F64.from_decimal(10 * steps + tenths, -decimals - 1),
+  }
+
+  means = truth.map(units => F64.from_decimal(units, -decimals))
+  model = given(independent_around(means, spreads), [total])
+  rows = expect_kept(model, [], 5, decimals) catch :totals_not_roundable {
+    expect tenths != 0 or largest > 1
+    return
+  }
+
+  expect tenths == 0
+  for row in rows { expect weighted_units(row, wholes, decimals) == steps }
+}
+
+fn weighted_units(row: [F64], wholes: [Int], decimals: Int) -> Int {
+  List.filled_by(row.size, i => wholes[i] * units_in(row[i], decimals)).sum()
+}
