@@ -1,14 +1,7 @@
 # Notes
 
 ## Open questions
-The ticket for rounded draws doesn't mention observations or totals, and rounding each value to its
-nearest figure would break rules 1 and 2. Those rules were kept. Are these the ways that you want?
-- An observed value that has more decimals than you ask for can't be both exact and rounded, so the
-  request is refused. An observed -0 comes back as -0, though rounding itself never gives one.
-- If the nearest figures would break a stated total, some values go to the figure on their other
-  side. If no such row is found, the request is refused.
-- A total in rounded draws has the same tolerance as in plain ones. Where that's more than a unit of
-  the last place, as it can be with an unknown, the figures needn't add up exactly. Should they?
+None.
 
 ## Rules that must always hold
 1. A variable that I observed comes back exactly as I gave it, in its average and in every draw.
@@ -31,6 +24,7 @@ nearest figure would break rules 1 and 2. Those rules were kept. Are these the w
     last place from the plain draw's value.
 15. Rounding changes nothing else: not the model, its estimates, its report or its plain draws. It
     uses up the generator just as plain draws do, and not at all if it's refused.
+16. Within README.md's limit, a rounded row that I'm given adds up exactly to every simple total.
 
 Rules 4 and 6 to 9 hold to the limits in README.md's Tolerances. Rules 1, 2 and 7 hold in rounded
 draws too.
@@ -66,4 +60,6 @@ draws too.
 - A count of 0 gives an empty table even if no draw could be rounded. But decimals outside -12 to 12
   are refused whatever the count.
 - A value that's already a figure is never moved to keep a total.
+- A simple total is held to its tolerance in rounded draws too, so a value that's off by more than
+  that is refused even if float rounding caused it.
 - If several observed values have too many decimals, the refusal names the first in the model's order.

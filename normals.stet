@@ -362,11 +362,7 @@ pub fn Model.draw_rounded(self, edit rng: random.Rng, count: Size, decimals: Int
   }
 
   claim if succeeds {
-    every row in result.rows {
-      every at, total in @evidence.totals {
-        Target { total, allowance: @targets()[at].allowance }.is_met_by(row)
-      }
-    }
+    every row in result.rows { @has_totals_in(row, decimals) }
   }
 
   claim if succeeds {
@@ -384,7 +380,7 @@ pub fn Model.draw_rounded(self, edit rng: random.Rng, count: Size, decimals: Int
     }
   }
 
-  targets = @targets()
+  targets = @targets(grid)
   plan = Rounding.new(grid, settle(grid, @evidence.observed, targets, @current.variables), targets)
   prices = List.filled(@names.size, 1.0)
   var rows = List<List<F64>>()
@@ -446,6 +442,15 @@ spec fn Model.adds_reading_to(
     and identical(newest.margin, margin)
 }
 
+// A rounded row meets every stated total: to its tolerance, and exactly if it's simple.
+spec fn Model.has_totals_in(self, row: [F64], decimals: Int) -> Bool {
+  checked = Decimals.of(decimals) else return false
+  grid = Grid.new(checked)
+  every at, total in @evidence.totals {
+    Target.new(total, @targets(grid)[at].allowance, grid, @current.variables).is_met_by(row)
+  }
+}
+
 // The conflict has the stated total, and what the same terms add up to in the means.
 spec fn Model.is_conflict_over(self, conflict: Conflict, terms: [(Text, F64)], total: F64) -> Bool {
   identical(conflict.stated, total) and any weights: List<F64> {
@@ -471,8 +476,8 @@ fn Model.draw_ahead(self, rng: random.Rng, count: Size) -> (Samples, random.Rng)
   (plain, advanced)
 }
 
-fn Model.targets(self) -> List<Target> {
-  targets_of(@evidence, @prior, @exact.variables, @current.variables)
+fn Model.targets(self, grid: Grid) -> List<Target> {
+  targets_of(grid, @evidence, @prior, @exact.variables, @current.variables)
 }
 
 fn Model.position(self, name: Str) -> Int fails Refusal {

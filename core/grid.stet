@@ -31,11 +31,15 @@ pub spec fn Grid.is_rounding(self, figure: F64, value: F64) -> Bool {
   identical(figure, @nearest(value)) or identical(some(figure), @next_nearest(value))
 }
 
+pub fn Grid.in_units(self, value: F64) -> F64 {
+  if @unit < 1.0 { value * @power } else { value / @power }
+}
+
 // A scaled value is rounded, and could land on a tie that the value isn't at. So that only finds
 // the units below it, and `mul_add` gives what's left over exactly.
 fn Grid.nearest_units(self, value: F64) -> F64? {
   size = value.abs()
-  scaled = if @unit < 1.0 { size * @power } else { size / @power }
+  scaled = @in_units(size)
   if not (scaled < whole_limit) { return none }
 
   below = scaled.floor()

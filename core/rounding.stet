@@ -6,6 +6,7 @@ import ./grid { Decimals, Grid }
 import ./prior { Prior }
 import ./samples { Samples }
 import ./search { Goal, choose_moves }
+import ./simple { Simple }
 import ./variable { Variable, means_of }
 import ./vector
 
@@ -15,12 +16,34 @@ const draw_factor = 10.0
 // A sum in floats is trusted within this share of that. The rest covers the sum's own rounding.
 const safe_share = 0.9
 
-// A stated total, and how far a draw may miss it.
-pub data Target { total: Equation, allowance: F64 }
+// This many units cover the rounding in scaling a simple total's shortfall.
+const exact_room = 1e-10
+
+// A stated total, and how far a draw may miss it. A simple one has to add up exactly too.
+pub data Target { total: Equation, allowance: F64, simple: Simple? = none }
+
+pub fn Target.new(
+  take total: Equation,
+  allowance: F64,
+  grid: Grid,
+  variables: [Variable],
+) -> Target {
+  Target { simple: Simple.of(total, grid, variables), total, allowance }
+}
 
 pub fn Target.is_met_by(self, row: [F64]) -> Bool {
+  if @simple is some(simple) and not simple.is_met_by(row) { return false }
   @rough_shortfall(row).abs() <= safe_share * @allowance
     or @total.shortfall(row).abs() <= @allowance
+}
+
+// Returns what the figures lack and how far off they may be, in units times this weight.
+fn Target.gap(self, figures: [F64], grid: Grid, weight: F64) -> (F64, F64) {
+  if @simple is some(simple) and simple.shortfall(figures) is some(steps) {
+    return (steps * (simple.scale / weight), exact_room)
+  }
+
+  (@rough_shortfall(figures) / weight / grid.unit, safe_share * @allowance / weight / grid.unit)
 }
 
 // Exact sums would take most of a rounded draw's time.
@@ -31,6 +54,7 @@ fn Target.rough_shortfall(self, row: [F64]) -> F64 {
 
 // `exact` has the variables given the evidence, and `current` has them given the readings too.
 pub fn targets_of(
+  grid: Grid,
   evidence: Evidence,
   prior: Prior,
   exact: [Variable],
@@ -38,7 +62,7 @@ pub fn targets_of(
 ) -> List<Target> {
   evidence.totals.map(total => {
     kept = total.substituting(evidence.observed).keeping_size(prior, means_of(exact))
-    Target { total, allowance: draw_factor * kept.allowance(prior, means_of(current)) }
+    Target.new(total, draw_factor * kept.allowance(prior, means_of(current)), grid, current)
   })
 }
 
@@ -110,8 +134,7 @@ fn Rounding.meets_totals(self, figures: [F64]) -> Bool {
 // Says what a total needs of the moves, in units. Each takes one figure a unit in its direction.
 fn Rounding.goal(self, at: Int, figures: [F64], directions: [F64]) -> Goal {
   Scaled { weights, largest, is_whole } = @scaled[at]
-  needed = @targets[at].rough_shortfall(figures) / largest / @grid.unit
-  room = safe_share * @targets[at].allowance / largest / @grid.unit
+  (needed, room) = @targets[at].gap(figures, @grid, largest)
 
   // The search is only sure to be quick if the ends of a whole sum's range are whole too.
   Goal {

@@ -107,8 +107,11 @@ test "nested totals all add up" {
   _ = expect_kept(given(independent([20.0; 60]), totals), totals, 200, 0)
 }
 
-test "a miss that's within the tolerance moves nothing" {
-  model = given(independent([5.0; 3]), [Total { weights: [1.0; 3], value: 10.0 }])
+test "a miss within the tolerance moves nothing, past the limit or if the total isn't simple" {
+  total =
+    each(Total { weights: [1.0; 3], value: 10.1 }, Total { weights: [1.0, 1.0, 1.1], value: 1.0 })
+
+  model = given(independent([5.0; 3]), [total])
   var rng = random.new(1), plain_rng = random.new(1)
   nearest = model.draw(edit plain_rng, 100).rows.map(row => row.map(value => nearest_to(value, 12)))
   expect model.draw_rounded(edit rng, 100, 12).rows == nearest
@@ -316,6 +319,17 @@ test "a value that's off only by float rounding counts as the figure meant" {
   )
 
   expect_sums(given(independent([1.0; 2]), [sum_where(2, value, _ => true)]), 1000, 2, cents)
+}
+
+// Some rows have figures of both signs, and are past the limit.
+test "a total adds up exactly right up to the limit" {
+  (value, units) = each((10.0, 10.pow(13)), (9.999999999999, 10.pow(13) - 1))
+  model = given(independent([2.0; 3]), [sum_where(3, value, _ => true)])
+  var rng = random.new(1)
+  for row in model.draw_rounded(edit rng, 300, 12).rows {
+    figures = row.map(figure => units_in(figure, 12))
+    expect figures.sum() == units or figures.sum(figure => figure.abs()) >= 10.pow(13)
+  }
 }
 
 type Digits = Int where 1 <= it <= 13
