@@ -7,15 +7,15 @@ import ./world { Statement, World }
 
 type Decimals = Int where -12 <= it <= 12
 
-data Total { weights: List<F64>, value: F64 }
+pub data Total { weights: List<F64>, value: F64 }
 
-fn given(take model: Model, totals: [Total]) -> Model {
+pub fn given(take model: Model, totals: [Total]) -> Model {
   var told = take model
   for total in totals { state(edit told, total.weights, total.value) }
   told
 }
 
-fn sum_where(size: Size, value: F64, is_in: fn(Int) -> Bool) -> Total {
+pub fn sum_where(size: Size, value: F64, is_in: fn(Int) -> Bool) -> Total {
   Total { weights: List.filled_by(size, i => if is_in(i) { 1.0 } else { 0.0 }), value }
 }
 
@@ -35,7 +35,7 @@ fn expect_figures(row: [F64], plain: [F64], decimals: Int, observed: [Int] = [])
 
 // Returns the rounded draws, having checked them against the plain ones. The totals have to add up
 // in decimals, which is more than their tolerance asks.
-fn expect_kept(model: Model, totals: [Total], count: Size, decimals: Int) -> List<List<F64>> {
+pub fn expect_kept(model: Model, totals: [Total], count: Size, decimals: Int) -> List<List<F64>> {
   var rng = random.new(1), plain_rng = random.new(1)
   rows = model.draw_rounded(edit rng, count, decimals).rows
   unit = F64.from_decimal(1, -decimals)
@@ -371,6 +371,6 @@ test "a simple total adds up exactly in any row that's given, and a plain sum is
   for row in rows { expect weighted_units(row, wholes, decimals) == steps }
 }
 
-fn weighted_units(row: [F64], wholes: [Int], decimals: Int) -> Int {
+pub fn weighted_units(row: [F64], wholes: [Int], decimals: Int) -> Int {
   List.filled_by(row.size, i => wholes[i] * units_in(row[i], decimals)).sum()
 }
