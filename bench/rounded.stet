@@ -30,6 +30,11 @@ fn main() -> u8 {
     if not is_quick_and_exact(size, wholes, divisor) { return 1 }
   }
 
+  // Weights that are close together, or far apart, need the most moves.
+  for wholes in [[9, 10], [1, 10]] {
+    if not is_quick_and_exact(60, wholes, 1.0) { return 1 }
+  }
+
   0
 }
 
