@@ -6,7 +6,8 @@ import ./grid { Decimals, Grid }
 import ./prior { Prior }
 import ./samples { Samples }
 import ./search { Goal, choose_moves }
-import ./simple { Simple }
+import ./simple { Ratio, Simple }
+import ./subset { choose_subset }
 import ./variable { Variable, means_of }
 import ./vector
 
@@ -73,23 +74,32 @@ pub type Rounding {
   scaled: List<Scaled>,  // One for each target.
 }
 
-// A total's weights on the variables that aren't settled, divided by the largest.
-data Scaled { weights: List<F64>, largest: F64, is_whole: Bool }
+// A total's weights on the variables that aren't settled, divided by `scale`. A total is lone if
+// those are simple and no other total has any of those variables. Then they're made whole numbers,
+// and otherwise the largest is made 1.
+data Scaled { weights: List<F64>, scale: F64, is_whole: Bool, is_lone: Bool }
 
-fn Scaled.new(total: Equation, settled: [F64?]) -> Scaled {
-  left = total.substituting(settled).weights
-  largest = if left.all(weight => weight == 0.0) { 1.0 } else { vector.largest_magnitude(left) }
-  weights = left.map(weight => weight / largest)
-  Scaled { largest, is_whole: weights.all(weight => weight == weight.round()), weights }
+fn Scaled.new(left: [F64], is_shared: Bool) -> Scaled {
+  if not is_shared and Ratio.of(left) is some(ratio) {
+    return Scaled { weights: ratio.wholes, scale: ratio.scale, is_whole: true, is_lone: true }
+  }
+
+  scale = if left.all(weight => weight == 0.0) { 1.0 } else { vector.largest_magnitude(left) }
+  weights = left.map(weight => weight / scale)
+  Scaled {
+    scale,
+    is_whole: weights.all(weight => weight == weight.round()),
+    is_lone: false,
+    weights,
+  }
 }
 
 pub fn Rounding.new(grid: Grid, take settled: List<F64?>, take targets: List<Target>) -> Rounding {
-  Rounding {
-    grid,
-    scaled: targets.map(target => Scaled.new(target.total, settled)),
-    settled,
-    targets,
-  }
+  lefts = targets.map(target => target.total.substituting(settled).weights)
+  shared =
+    List.filled_by(settled.size, at => at).filter(at => lefts.count(left => left[at] != 0.0) > 1)
+  scaled = lefts.map(left => Scaled.new(left, shared.any(at => left[at] != 0.0)))
+  Rounding { grid, settled, targets, scaled }
 }
 
 // Each value goes to its nearest figure, unless that breaks a total. Then some go to the figure on
@@ -119,12 +129,24 @@ pub fn Rounding.round(self, row: [F64], prices: [F64]) -> List<F64>? {
   })
 
   directions = List.filled_by(row.size, at => (others[at] - figures[at]).sign())
-  goals = List.filled_by(@targets.size, at => @goal(at, figures, directions))
-  for at, is_moved in try choose_moves(costs, goals) {
+  for at, is_moved in try @choose_moves(figures, directions, costs) {
     if is_moved { figures[at] = others[at] }
   }
 
   if @meets_totals(figures) { figures } else { none }
+}
+
+// Says whether to move each figure. The totals that aren't lone take a search, which may give up.
+fn Rounding.choose_moves(self, figures: [F64], directions: [F64], costs: [F64]) -> List<Bool>? {
+  var goals = List<Goal>(), lone_moves = List<Int>()
+  for at, scaled in @scaled {
+    goal = @goal(at, figures, directions)
+    if scaled.is_lone { lone_moves += try choose_subset(costs, goal) } else { goals.push(goal) }
+  }
+
+  var are_moved = try choose_moves(costs, goals)
+  for at in lone_moves { are_moved[at] = true }
+  are_moved
 }
 
 fn Rounding.meets_totals(self, figures: [F64]) -> Bool {
@@ -133,8 +155,8 @@ fn Rounding.meets_totals(self, figures: [F64]) -> Bool {
 
 // Says what a total needs of the moves, in units. Each takes one figure a unit in its direction.
 fn Rounding.goal(self, at: Int, figures: [F64], directions: [F64]) -> Goal {
-  Scaled { weights, largest, is_whole } = @scaled[at]
-  (needed, room) = @targets[at].gap(figures, @grid, largest)
+  Scaled { weights, scale, is_whole, .. } = @scaled[at]
+  (needed, room) = @targets[at].gap(figures, @grid, scale)
 
   // The search is only sure to be quick if the ends of a whole sum's range are whole too.
   Goal {

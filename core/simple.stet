@@ -6,7 +6,7 @@ import ./grid { Grid }
 import ./variable { Variable }
 import ./vector
 
-const largest_whole = 10
+pub const largest_whole = 10
 
 // Weights such as 1.2 and 1 / 3 are rounded, and may have been worked out from others that were.
 const weight_slack = 8.0 * F64.epsilon()
