@@ -2,7 +2,7 @@
 // proofs, and the package's users can't import it.
 import random
 import ./core/rounding { are_roundings }
-import ./normals { Model }
+import ./normals { Model, Samples }
 
 pub type Statement =
   | value(Text, F64)
@@ -94,6 +94,33 @@ pub fn draw_both_ways(
   plain = model.draw(edit plain_rng, count)
   rounded = model.draw_rounded(edit rounded_rng, count, decimals)
   proof_only(identical(rounded_rng, plain_rng) and are_roundings(rounded, plain, decimals))
+}
+
+// A determined variable has one rounded figure, whatever the seed and whatever the readings.
+pub fn round_both(
+  model: Model,
+  other: Model,
+  edit rng: random.Rng,
+  edit other_rng: random.Rng,
+  count: Size,
+  decimals: Int,
+) -> (Samples, Samples) {
+  proved require model.has_evidence_of(other)
+
+  claim if succeeds {
+    every at, name in model.names {
+      if model.determined().has(name) {
+        every row in result.0.rows {
+          every other_row in result.1.rows { identical(row[at], other_row[at]) }
+        }
+      }
+    }
+  }
+
+  (
+    model.draw_rounded(edit rng, count, decimals),
+    other.draw_rounded(edit other_rng, count, decimals),
+  )
 }
 
 fn outcome_of(edit model: Model, statement: Statement) -> Outcome {

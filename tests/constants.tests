@@ -1,5 +1,7 @@
 // The figures that determined variables get in rounded draws.
+import math
 import normals { Model }
+import random { Rng }
 import ./adding_up { Total, expect_kept, given, sum_where }
 import ./helpers { independent_around }
 
@@ -46,4 +48,67 @@ test "a constant beside a tie keeps its nearest figure" {
   (means, figure) = each(([2.675, 50.004, 47.321], 2.67), ([0.125, 50.006, 49.869], 0.13))
   (model, totals) = hundred_with_constant(means)
   expect expect_kept(model, totals, 1000, 2)[0][0] == figure
+}
+
+// Each variable is in one of 6 groups, or in none. A group may be inside an earlier one.
+data Nesting { group_of: List<Int?>, parent_of: List<Int?> }
+
+fn Nesting.new(edit rng: Rng, size: Size) -> Nesting {
+  Nesting {
+    group_of: List.filled_by(size, _ => if rng.chance(0.95) { some(rng.below(6)) } else { none }),
+    parent_of: List.filled_by(6, group => {
+      if group > 0 and rng.chance(0.8) { some(rng.below(group)) } else { none }
+    }),
+  }
+}
+
+// Returns the variables that are in this group, and in none inside it.
+fn Nesting.members(self, group: Int) -> List<Int> {
+  List.filled_by(@group_of.size, i => i).filter(i => @group_of[i] == group)
+}
+
+// Returns the sum or the average of all that's inside a group.
+fn Nesting.total(self, group: Int, truth: [F64], is_average: Bool) -> Total {
+  counts = List.filled_by(truth.size, i => {
+    var inner = @group_of[i]
+    while inner is some(each) and each != group { inner = @parent_of[each] }
+    if inner is none { 0.0 } else { 1.0 }
+  })
+
+  divisor = if is_average { max(math.sum(counts), 1.0) } else { 1.0 }
+  Total { weights: counts.map(count => count / divisor), value: math.dot(counts, truth) / divisor }
+}
+
+// The fractions make ties, and errors that add up to just a unit, or to a little more or less.
+test "in nested sums, determined variables keep their nearest figures if under a unit is left" (
+  seed: u32,
+) {
+  var rng = random.new(seed)
+  nesting = Nesting.new(edit rng, 24)
+  fractions = [0.0, 0.25, 0.375, 0.46875, 0.5 - 1.0 / 4096.0, 0.5]
+  var truth = List.filled_by(24, _ => F64(rng.between(-3, 9)) + fractions[rng.below(6)])
+  for group in 0..6 {
+    members = nesting.members(group)
+    sum = math.sum(members.map(i => truth[i]))
+    if members.last() is some(last) { truth[last] += sum.round() - sum }
+  }
+
+  share = rng.float()
+  spreads = truth.map(_ => if rng.chance(share) { 0.0 } else { 3.0 })
+  totals = List.filled_by(6, group => nesting.total(group, truth, rng.chance(0.3)))
+  var model = given(independent_around(truth, spreads), totals)
+  figures = expect_kept(model, totals, 10, 0)[0]
+  determined = model.determined().filter_map(name => model.names.find(name))
+  means = model.estimates().map(each => each.mean)
+  for i in determined {
+    peers = determined.filter(j => nesting.group_of[j] == nesting.group_of[i])
+    left = math.sum(peers.map(j => means[j] - means[j].round()))
+    if nesting.group_of[i] is none or left.abs() < 1.0 - 1e-6 {
+      expect figures[i] == means[i].round()
+    }
+  }
+
+  for name in rng.sample(model.names, 3) { model.give_reading(name, name, 9.0 * rng.normal(), 1.0) }
+  row = model.draw_rounded(edit rng, 1, 0).rows[0]
+  for i in determined { expect row[i] == figures[i] }
 }
