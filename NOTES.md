@@ -9,8 +9,8 @@ None.
 3. An impossible covariance is refused, with a combination whose variance really is negative.
 4. Exact evidence that contradicts what's known is refused, and what agrees with it is accepted.
 5. Evidence, a reading or a withdrawal that's refused changes nothing.
-6. Averages, spreads and draws are those of the normal distribution given my exact evidence and
-   readings, whatever units I use and whatever order I state them in.
+6. Averages, spreads, draws and surprises are those of the normal distribution given my exact
+   evidence and readings, whatever units I use and whatever order I state them in.
 7. The variables that are listed as determined are those with no freedom left, and they never vary.
 8. Totals that disagree by more than their tolerances are never both accepted, whatever I state
    between them.
@@ -25,6 +25,7 @@ None.
 15. Rounding changes nothing else: not the model, its estimates, its report or its plain draws. It
     uses up the generator just as plain draws do, and not at all if it's refused.
 16. Within README.md's limit, a rounded row that I'm given adds up exactly to every simple total.
+17. A determined variable's rounded figure depends on neither the seed nor the readings.
 
 Rules 4 and 6 to 9 hold to the limits in README.md's Tolerances. Rules 1, 2 and 7 hold in rounded
 draws too.
@@ -62,4 +63,6 @@ draws too.
 - A value that's already a figure is never moved to keep a total.
 - A simple total is held to its tolerance in rounded draws too, so a value that's off by more than
   that is refused even if float rounding caused it.
+- For a determined variable's figure, a difference or an average counts as a plain sum. If several are
+  equally close to a tie, the first in the model's order moves.
 - If several observed values have too many decimals, the refusal names the first in the model's order.

@@ -362,6 +362,10 @@ pub fn Model.draw_rounded(self, edit rng: random.Rng, count: Size, decimals: Int
   }
 
   claim if succeeds {
+    every row in result.rows { @has_settled_figures_in(row, decimals) }
+  }
+
+  claim if succeeds {
     every row in result.rows { @has_totals_in(row, decimals) }
   }
 
@@ -380,8 +384,7 @@ pub fn Model.draw_rounded(self, edit rng: random.Rng, count: Size, decimals: Int
     }
   }
 
-  targets = @targets(grid)
-  plan = Rounding.new(grid, settle(grid, @evidence.observed, targets, @current.variables), targets)
+  plan = Rounding.new(grid, settled_figures(grid, @prior, @evidence, @exact), @targets(grid))
   prices = List.filled(@names.size, 1.0)
   var rows = List<List<F64>>()
   spec plain_rows = plain.rows
@@ -440,6 +443,16 @@ spec fn Model.adds_reading_to(
     and are_weights_of(newest.equation.weights, terms, @names)
     and identical(newest.equation.value, value)
     and identical(newest.margin, margin)
+}
+
+// Each determined variable has a figure that follows from the exact evidence alone.
+spec fn Model.has_settled_figures_in(self, row: [F64], decimals: Int) -> Bool {
+  checked = Decimals.of(decimals) else return false
+  every at, variable in @exact.variables {
+    if variable.is_determined() {
+      identical(settled_figures(Grid.new(checked), @prior, @evidence, @exact)[at], some(row[at]))
+    }
+  }
 }
 
 // A rounded row meets every stated total: to its tolerance, and exactly if it's simple.
@@ -522,6 +535,12 @@ fn Model.readings_except(self, label: Str) -> List<Reading> {
 fn Model.set_readings(edit self, take readings: List<Reading>) fails Refusal {
   @current = weigh(@prior, @evidence, @exact, readings) else fail :beyond_precision
   @readings = readings
+}
+
+// The readings have no say in a determined variable's figure.
+fn settled_figures(grid: Grid, prior: Prior, evidence: Evidence, exact: Solution) -> List<F64?> {
+  targets = targets_of(grid, evidence, prior, exact.variables, exact.variables)
+  settle(grid, evidence.observed, targets, exact.variables)
 }
 
 fn refusal_for(unsolved: Unsolved, conflict: Conflict) -> Refusal {

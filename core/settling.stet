@@ -1,8 +1,10 @@
 // Chooses the figures of the determined variables. They mustn't vary, so that's done once, from the
-// means, and has to leave the free variables able to make up each total in any draw.
+// means given the exact evidence, and has to leave the free variables able to make up each total in
+// any draw.
 import math
 import ./equation { Equation }
 import ./grid { Grid }
+import ./nesting { clusters, nested_groups, terms_of }
 import ./rounding { Rounding, Target }
 import ./variable { Variable, means_of }
 import ./vector
@@ -33,25 +35,75 @@ pub fn settle(
     }
   }
 
-  figures = rounded_means(grid, observed, targets, variables)
-    else variables.map(variable => grid.nearest(variable.mean))
-
+  moves = choose_moves(grid, observed, targets, variables)
   List.filled_by(variables.size, at => {
-    if variables[at].is_determined() { some(observed[at] else figures[at]) } else { none }
+    mean = variables[at].mean
+    other = if moves.has(at) { grid.next_nearest(mean) } else { none }
+    if variables[at].is_determined() {
+      some(observed[at] else other else grid.nearest(mean))
+    } else {
+      none
+    }
   })
 }
 
-// Returns none if there's nothing to choose, or if no figures were found.
+// Returns the variables that go to the figure on their other side. Totals that aren't linked by a
+// variable that could move have no say in each other's figures.
+fn choose_moves(
+  grid: Grid,
+  observed: [F64?],
+  targets: [Target],
+  variables: [Variable],
+) -> List<Int> {
+  can_move =
+    variables.map(each => not each.is_determined() or grid.next_nearest(each.mean) is not none)
+  sums = targets.map(target => masked(target.total.weights, at => can_move[at]))
+  var moves = List<Int>()
+  for cluster in clusters(sums) {
+    if not cluster.any(at => variables[at].is_determined()) { continue }
+    if nested_groups(sums.filter(sum => cluster.any(at => sum[at] != 0.0))) is some(groups) {
+      for group in groups { moves += moves_in_group(grid, group, variables) }
+    } else {
+      own = targets.filter(target => cluster.any(at => target.total.weights[at] != 0.0))
+      figures = rounded_means(grid, observed, own, variables) else continue
+      moves += cluster.filter(at => figures[at] != grid.nearest(variables[at].mean))
+    }
+  }
+
+  moves
+}
+
+// A group of nested sums has a whole number of units, and its free variables can always make up
+// less than one. So a determined variable moves for each whole unit that's left, closest to a tie
+// first.
+fn moves_in_group(grid: Grid, group: [F64], variables: [Variable]) -> List<Int> {
+  terms = terms_of(group)
+  determined = terms.filter(at => variables[at].is_determined())
+  gaps = List.filled_by(group.size, at => {
+    group[at].sign() * grid.in_units(variables[at].mean - grid.nearest(variables[at].mean))
+  })
+
+  // Floats can round a whole unit down. With no free variables, what's left is always whole.
+  size = math.sum_of(determined, at => grid.in_units(variables[at].mean.abs()))
+  slack = if determined.size == terms.size {
+    0.5
+  } else {
+    (2.0 * F64.epsilon() * size).clamp(1e-9, 0.1)
+  }
+
+  left = math.sum_of(determined, at => gaps[at])
+  count = (left.abs() + slack).floor().to_int() else panic("each gap is under a unit")
+  determined.sorted_by(at => -left.sign() * gaps[at]).first_items(count)
+}
+
+// For other totals there's no such rule, so this rounds the means, and keeps the determined terms
+// near their sums if it can. Returns none if no figures were found.
 fn rounded_means(
   grid: Grid,
   observed: [F64?],
   targets: [Target],
   variables: [Variable],
 ) -> List<F64>? {
-  if not variables.any(each => each.is_determined() and grid.next_nearest(each.mean) is not none) {
-    return none
-  }
-
   means = means_of(variables)
   prices = variables.map(variable => if variable.is_determined() { 1.0 } else { free_price })
   parts = determined_parts(targets, variables).map(weights => Target {

@@ -30,6 +30,31 @@ test "one of three constants moves, if they'd leave more than a unit to make up"
   expect expect_kept(given(model, totals), totals, 1000, 0)[0][..3] == [11.0, 10.0, 10.0]
 }
 
+test "constants move for a whole unit, even if floats round it down, and not for any less" {
+  base = each(0.0, 10.0, 1e9)
+  (last, moved) = each((0.2, 1.0), (0.1995, 0.0))
+  totals = [sum_where(5, 3.0 * base + 100.0, _ => true)]
+  means = [base + 0.4, base + 0.4, base + last, 50.0, 50.0]
+  model = given(independent_around(means, [0.0, 0.0, 0.0, 5.0, 5.0]), totals)
+  expect expect_kept(model, totals, 100, 0)[0][..3] == [base + moved, base, base]
+}
+
+// Each mean in the taxed total is a little over 100, so no moves up of 5 and 6 make up its 3.
+test "a total whose means can't be rounded has no say in another total's constants" {
+  totals = [
+    sum_where(45, 131.0, i => i < 5),
+    Total {
+      weights: List.filled_by(45, i => if i < 5 { 0.0 } else { F64(5 + i % 2) }),
+      value: 22_003.0,
+    },
+  ]
+
+  means = List.filled_by(45, i => if i < 3 { 10.4 } else { 100.0 })
+  model =
+    given(independent_around(means, List.filled_by(45, i => if i < 3 { 0.0 } else { 5.0 })), totals)
+  expect expect_kept(model, totals, 100, 0)[0][..3] == [11.0, 10.0, 10.0]
+}
+
 fn hundred_with_constant(means: [F64]) -> (Model, List<Total>) {
   totals = [sum_where(3, 100.0, _ => true)]
   (given(independent_around(means, [0.0, 1.0, 1.0]), totals), totals)
