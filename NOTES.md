@@ -1,7 +1,10 @@
 # Notes
 
 ## Open questions
-None.
+- Rule 6 has one known gap, which is under "A surprise" in README.md's Tolerances. With margins of
+  1e-12 of the starting spreads or less, a long chain of readings can leave a surprise wrong, though
+  the estimates are right. Such readings are accepted, since they're how an unknown is read. Should
+  they be refused instead?
 
 ## Rules that must always hold
 1. A variable that I observed comes back exactly as I gave it, in its average and in every draw.
@@ -63,6 +66,7 @@ draws too.
 - A value that's already a figure is never moved to keep a total.
 - A simple total is held to its tolerance in rounded draws too, so a value that's off by more than
   that is refused even if float rounding caused it.
-- For a determined variable's figure, a difference or an average counts as a plain sum. If several are
-  equally close to a tie, the first in the model's order moves.
+- Weights count as simple if they're within 2e-15 of such a ratio, as 0.1 + 0.2 and 1 are.
+- For a determined variable's figure, a difference or an average counts as a plain sum. If several
+  are equally close to a tie, the first in the model's order moves.
 - If several observed values have too many decimals, the refusal names the first in the model's order.
