@@ -3,11 +3,11 @@
 import math
 import normals { Model }
 import random { Rng }
-import ./comparing { expect_draws_obey }
-import ./exact { Exact }
-import ./helpers { expect_rounded, from_loadings, independent, independent_around, state }
-import ./slack { largest_miss }
-import ./world { Statement, World }
+import ../exact/against_fractions { expect_draws_obey }
+import ../support/fractions { Exact }
+import ../support/helpers { expect_rounded, from_loadings, independent, independent_around, state }
+import ../exact/near_misses { largest_miss }
+import ../support/world { Statement, World }
 
 // Its margin is down to a millionth of its terms' spreads, and it's up to 1e12 of them off.
 fn give_wild(edit model: Model, world: World, sum: Statement, label: Str, edit rng: Rng) {

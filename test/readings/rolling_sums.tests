@@ -1,6 +1,6 @@
 // Readings of a rolling sum, where each shares variables with the ones before it.
 import normals { Model }
-import ./helpers { expect_places, expect_rounded, independent_around }
+import ../support/helpers { expect_places, expect_rounded, independent_around }
 
 fn hundreds(size: Size) -> Model {
   independent_around(List.filled(size, 100.0), List.filled(size, 10.0))

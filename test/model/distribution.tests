@@ -3,9 +3,9 @@
 import math
 import normals { Model }
 import random { Rng }
-import ./exact { Exact }
-import ./helpers { independent }
-import ./world { World }
+import ../support/fractions { Exact }
+import ../support/helpers { independent }
+import ../support/world { World }
 
 const draw_count = 10_000
 

@@ -1,9 +1,9 @@
 // Variables that are given a huge spread, to mean "unknown".
 import normals { Model }
 import random { Rng }
-import ./exact { Exact }
-import ./helpers { from_loadings, independent, names, state }
-import ./world { Statement, World }
+import ../support/fractions { Exact }
+import ../support/helpers { from_loadings, independent, names, state }
+import ../support/world { Statement, World }
 
 test "an unknown variable takes its mean and spread from a total" {
   spread = F64.from_decimal(1, each(6..=18))

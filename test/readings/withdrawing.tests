@@ -1,7 +1,9 @@
 // Withdrawing and replacing readings.
 import normals { Model }
 import random
-import ./helpers { correlated_pair, expect_rounded, expect_surprises, from_loadings, with_flash }
+import ../support/helpers {
+  correlated_pair, expect_rounded, expect_surprises, from_loadings, with_flash,
+}
 
 fn expect_same_answers(model: Model, other: Model) {
   var rng = random.new(1), other_rng = random.new(1)

@@ -2,8 +2,8 @@
 import math
 import normals { Model }
 import random { Rng }
-import ./helpers { independent, independent_around, state }
-import ./world { Statement, World }
+import ../support/helpers { independent, independent_around, state }
+import ../support/world { Statement, World }
 
 type Decimals = Int where -12 <= it <= 12
 

@@ -1,6 +1,6 @@
 import normals { Model }
 import random
-import ./helpers { expect_estimate, from_loadings, independent }
+import ../support/helpers { expect_estimate, from_loadings, independent }
 
 // c is a + b.
 fn parts_and_sum() -> Model {

@@ -2,10 +2,10 @@
 import math
 import normals { Model }
 import random { Rng }
-import ./comparing { expect_draws_obey }
-import ./exact { Exact }
-import ./vague { with_unknowns }
-import ./world { Statement, World }
+import ../exact/against_fractions { expect_draws_obey }
+import ../support/fractions { Exact }
+import ../exact/unknowns { with_unknowns }
+import ../support/world { Statement, World }
 
 // A whole margin can be a small share of a spread, if the weights are large.
 data Given { weights: List<Int>, value: Int, margin: Int }

@@ -2,9 +2,9 @@
 import math
 import normals { Model }
 import random
-import ./exact { Exact }
-import ./helpers { from_loadings, independent, names }
-import ./world { Statement, World }
+import ../support/fractions { Exact }
+import ../support/helpers { from_loadings, independent, names }
+import ../support/world { Statement, World }
 
 // The two totals agree to 1e-12 of their size, until observing a makes that size 100.
 test "a free variable can be observed after two totals that only just agreed" {

@@ -3,8 +3,8 @@
 import math
 import normals { Model }
 import random { Rng }
-import ./exact { Exact }
-import ./world { Statement, World }
+import ../support/fractions { Exact }
+import ../support/world { Statement, World }
 
 fn expect_agreement(world: World, model: Model, exact: Exact) {
   determined = model.determined()

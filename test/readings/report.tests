@@ -1,6 +1,6 @@
 // The report, and the readings that it finds surprising.
 import normals { Model }
-import ./helpers {
+import ../support/helpers {
   correlated_pair, expect_places, expect_rounded, expect_surprises, independent, names, state,
   with_flash,
 }

@@ -2,8 +2,8 @@
 import math
 import normals { Model }
 import random { Rng }
-import ./adding_up { Total, expect_kept, given, sum_where }
-import ./helpers { independent_around }
+import ./totals as adding_up { Total, expect_kept, given, sum_where }
+import ../support/helpers { independent_around }
 
 test "a grand total that only repeats its subtotals moves no fee" {
   means = List.filled_by(12, i => if i % 3 == 0 { 10.25 } else { 50.0 })

@@ -1,8 +1,8 @@
 // Whatever numbers a caller passes, the package refuses them or gives finite answers.
 import normals { Model }
 import random
-import ./helpers { names, state }
-import ./world { Statement, World }
+import ../support/helpers { names, state }
+import ../support/world { Statement, World }
 
 // Generated floats are seldom near the ends of their range, so half of these are powers of ten.
 type Number = float(F64) | power_of_ten(Exponent)

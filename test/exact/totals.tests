@@ -1,6 +1,6 @@
 import normals { Conflict }
 import random
-import ./helpers { expect_estimate, from_loadings, independent, names }
+import ../support/helpers { expect_estimate, from_loadings, independent, names }
 
 test "a total's surprise is shared out in proportion to variance" {
   var model = independent([3.0, 4.0, 1.0]), rng = random.new(1)

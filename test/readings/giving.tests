@@ -1,7 +1,7 @@
 // Giving readings, with and without exact evidence.
 import math
 import random
-import ./helpers {
+import ../support/helpers {
   expect_surprises, with_flash, correlated_pair, expect_estimate, expect_places, expect_rounded,
   independent, independent_around, names,
 }
