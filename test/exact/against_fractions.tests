@@ -4,7 +4,7 @@ import math
 import normals { Model }
 import random { Rng }
 import ../support/fractions { Exact }
-import ../support/world { Statement, World }
+import ../support/world { Statement, World, expect_draws_obey }
 
 fn expect_agreement(world: World, model: Model, exact: Exact) {
   determined = model.determined()
@@ -27,22 +27,6 @@ fn expect_sum_agrees(world: World, model: Model, exact: Exact, weights: [Int]) {
   size = math.sum(List.filled_by(weights.size, i => F64(weights[i].abs()) * world.spread(i)))
   expect sum.mean.is_near(exact.mean_of(weights), 1e-8 * size + 1e-11)
   expect sum.spread.is_near(exact.spread_of(weights), 1e-8 * size)
-}
-
-pub fn expect_draws_obey(world: World, model: Model, told: [Statement], edit rng: Rng) {
-  rows = model.draw(edit rng, 3).rows
-  for statement in told {
-    if world.observation(statement) is some((i, value)) {
-      expect rows.all(row => row[i] == value)
-      continue
-    }
-
-    weights = List.filled_by(world.units.size, i => F64(statement.weights[i]) / world.units[i])
-    tolerance = 10.0 * world.tolerance_of(statement, model, told)
-    for row in rows {
-      expect math.exact_dot(weights, row).is_near(F64(statement.total), tolerance)
-    }
-  }
 }
 
 // Misstates a total that's already known, and expects the refusal to give both figures.

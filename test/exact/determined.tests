@@ -1,6 +1,6 @@
 // Which variables are listed as determined, where some have very little freedom left.
 import random
-import ../support/helpers { from_loadings, names }
+import ../support/models { from_loadings, names }
 
 // c is a + b, so the total leaves it a ten-thousandth of b.
 test "a sum that keeps a little freedom isn't determined" {

@@ -2,7 +2,8 @@
 import math
 import normals { Model }
 import random { Rng }
-import ../support/helpers { expect_estimate, from_loadings, independent, names, state }
+import ../support/expectations { expect_estimate }
+import ../support/models { from_loadings, independent, names, state }
 
 // An optimizer left 1e-20 where it meant 0. In floats, 0.1 + 0.2 isn't quite 0.3.
 test "a total's rounding says nothing about a variable that has next to no weight in it" {

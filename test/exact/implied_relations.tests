@@ -2,7 +2,7 @@
 import math
 import normals { Model }
 import random
-import ../support/helpers { from_loadings, independent, names }
+import ../support/models { from_loadings, independent, names }
 
 // The entries add up to exactly 0, but the rows only do so to eight places.
 test "restating a total that a rounded covariance implies takes no freedom away" {

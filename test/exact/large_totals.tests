@@ -2,7 +2,7 @@
 import math
 import normals { Conflict }
 import random
-import ../support/helpers { independent_around, names, state }
+import ../support/models { independent_around, names, state }
 
 test "two timestamps can't be both 5 and 8 apart" {
   var model = independent_around([1.8e12, 1.8e12 + 10.0], [10.0, 10.0])

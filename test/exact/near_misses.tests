@@ -3,8 +3,8 @@ import math
 import normals { Model }
 import random
 import ../support/fractions { Exact }
-import ../support/helpers { from_loadings, independent, names }
-import ../support/world { Statement, World }
+import ../support/models { from_loadings, independent, names }
+import ../support/world { Statement, World, largest_miss }
 
 // The two totals agree to 1e-12 of their size, until observing a makes that size 100.
 test "a free variable can be observed after two totals that only just agreed" {
@@ -67,35 +67,6 @@ test "misses of a relation can't pile up, by each one starting from the last" {
 
   expect model.determined().size == 20
   expect model.estimates().all(estimate => estimate.mean.abs() <= 2.2e-7)
-}
-
-fn is_accepted(world: World, model: Model, statement: Statement, miss: F64) -> Bool {
-  var trial = copy model
-  world.tell(edit trial, statement, miss) catch :contradiction(_) { return false }
-  true
-}
-
-// Returns the largest miss that the model accepts, to within a factor of two and then `bits` more
-// binary digits.
-pub fn largest_miss(
-  world: World,
-  model: Model,
-  statement: Statement,
-  start: F64,
-  bits: Size,
-) -> F64? {
-  for halvings in 0..60 {
-    var miss = start.ldexp(-halvings)
-    if not is_accepted(world, model, statement, miss) { continue }
-    for bit in 1..=bits {
-      larger = miss + start.ldexp(-halvings - bit)
-      if is_accepted(world, model, statement, larger) { miss = larger }
-    }
-
-    return miss
-  }
-
-  none
 }
 
 fn expect_accepts_own_means(start: Model, model: Model) {

@@ -1,6 +1,7 @@
 import normals { Model }
 import random
-import ../support/helpers { expect_estimate, from_loadings, independent }
+import ../support/expectations { expect_estimate }
+import ../support/models { from_loadings, independent }
 
 // c is a + b.
 fn parts_and_sum() -> Model {

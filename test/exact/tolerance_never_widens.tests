@@ -2,7 +2,7 @@
 import math
 import normals { Model }
 import random
-import ../support/helpers { independent, state }
+import ../support/models { independent, state }
 
 // While a and b are near 3e17, their difference is rounded to a multiple of 64.
 test "a total doesn't keep the tolerance of huge means that have come and gone" {

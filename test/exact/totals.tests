@@ -1,6 +1,7 @@
 import normals { Conflict }
 import random
-import ../support/helpers { expect_estimate, from_loadings, independent, names }
+import ../support/expectations { expect_estimate }
+import ../support/models { from_loadings, independent, names }
 
 test "a total's surprise is shared out in proportion to variance" {
   var model = independent([3.0, 4.0, 1.0]), rng = random.new(1)

@@ -2,7 +2,7 @@
 import normals { Model }
 import random { Rng }
 import ../support/fractions { Exact }
-import ../support/helpers { from_loadings, independent, names, state }
+import ../support/models { from_loadings, independent, names, state }
 import ../support/world { Statement, World }
 
 test "an unknown variable takes its mean and spread from a total" {
@@ -14,20 +14,6 @@ test "an unknown variable takes its mean and spread from a total" {
   expect model.determined().is_empty()
   expect model.draw(edit rng, 1000).rows.all(row => (row[0] + row[1]).is_near(100.0, 0.01))
   expect model.observe_total(["a", "b"], each(100.5, 900.0)) fails :contradiction(_)
-}
-
-// Its first `count` variables are independent, with means of 0 and spreads of 1.
-pub fn with_unknowns(edit rng: Rng, size: Size, count: Size) -> World {
-  var world = World.new(edit rng, size, 0)
-  for i in 0..count {
-    world.means[i] = 0
-    for j in 0..size {
-      world.covariance[i][j] = if i == j { 1 } else { 0 }
-      world.covariance[j][i] = world.covariance[i][j]
-    }
-  }
-
-  world
 }
 
 fn expect_exact(world: World, model: Model, exact: Exact, scales: [Int]) {
@@ -52,7 +38,7 @@ test "totals with an unknown variable agree with the exact model, in any order a
 ) {
   var rng = random.new(seed)
   count = rng.between(1, size)
-  var world = with_unknowns(edit rng, size, count)
+  var world = World.with_unknowns(edit rng, size, count)
   if is_all_zero {
     (world.means, world.truth) = (List.filled(size, 0), List.filled(size, 0))
   }

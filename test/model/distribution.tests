@@ -4,7 +4,7 @@ import math
 import normals { Model }
 import random { Rng }
 import ../support/fractions { Exact }
-import ../support/helpers { independent }
+import ../support/models { independent }
 import ../support/world { World }
 
 const draw_count = 10_000

@@ -1,7 +1,7 @@
 // Whatever numbers a caller passes, the package refuses them or gives finite answers.
 import normals { Model }
 import random
-import ../support/helpers { names, state }
+import ../support/models { names, state }
 import ../support/world { Statement, World }
 
 // Generated floats are seldom near the ends of their range, so half of these are powers of ten.

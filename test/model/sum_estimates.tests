@@ -1,6 +1,6 @@
 // Asking about a sum, without stating anything.
 import normals { SumEstimate }
-import ../support/helpers { correlated_pair, from_loadings, independent, state }
+import ../support/models { correlated_pair, from_loadings, independent, state }
 
 test "a sum's mean and spread follow from the covariance" {
   model = correlated_pair()

@@ -2,10 +2,8 @@
 import math
 import normals { Model }
 import random { Rng }
-import ../exact/against_fractions { expect_draws_obey }
 import ../support/fractions { Exact }
-import ../exact/unknowns { with_unknowns }
-import ../support/world { Statement, World }
+import ../support/world { Statement, World, expect_draws_obey }
 
 // A whole margin can be a small share of a spread, if the weights are large.
 data Given { weights: List<Int>, value: Int, margin: Int }
@@ -128,7 +126,7 @@ test "readings of two dozen variables agree with the exact model" {
 fn compare_unknowns(seed: Int, size: Size) {
   var rng = random.new(seed)
   count = rng.between(1, size)
-  world = with_unknowns(edit rng, size, count)
+  world = World.with_unknowns(edit rng, size, count)
   scales = List.filled_by(size, i => if i < count { 10.pow(rng.between(6, 18)) } else { 1 })
   var story = Story { world }, model = world.model(), sums = List<Statement>()
   for _ in 0..rng.between(1, 2 * size + 2) {
@@ -155,7 +153,7 @@ test "readings of unknown variables agree with the exact model" (seed: u32, size
 // Every flow is unknown, and each total says that some of them balance.
 fn compare_flows(seed: Int, size: Size) {
   var rng = random.new(seed)
-  world = World { ..with_unknowns(edit rng, size, size), truth: List.filled(size, 0) }
+  world = World { ..World.with_unknowns(edit rng, size, size), truth: List.filled(size, 0) }
   scale = 10.pow(rng.between(6, 15))
   var story = Story { world }, model = world.model(), sums = List<Statement>()
   for _ in 0..rng.between(1, 2 * size + 2) {

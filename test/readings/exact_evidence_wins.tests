@@ -3,11 +3,10 @@
 import math
 import normals { Model }
 import random { Rng }
-import ../exact/against_fractions { expect_draws_obey }
+import ../support/expectations { expect_rounded }
 import ../support/fractions { Exact }
-import ../support/helpers { expect_rounded, from_loadings, independent, independent_around, state }
-import ../exact/near_misses { largest_miss }
-import ../support/world { Statement, World }
+import ../support/models { from_loadings, independent, independent_around, state }
+import ../support/world { Statement, World, expect_draws_obey, largest_miss }
 
 // Its margin is down to a millionth of its terms' spreads, and it's up to 1e12 of them off.
 fn give_wild(edit model: Model, world: World, sum: Statement, label: Str, edit rng: Rng) {

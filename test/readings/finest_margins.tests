@@ -1,5 +1,6 @@
 // The limit on how fine a margin can be, from both sides.
-import ../support/helpers { correlated_pair, expect_rounded, from_loadings, independent, state }
+import ../support/expectations { expect_rounded }
+import ../support/models { correlated_pair, from_loadings, independent, state }
 
 // b's spread is 5.
 test "a margin may be a billionth of a correlated term's spread, and no less" {

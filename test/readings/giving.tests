@@ -1,10 +1,8 @@
 // Giving readings, with and without exact evidence.
 import math
 import random
-import ../support/helpers {
-  expect_surprises, with_flash, correlated_pair, expect_estimate, expect_places, expect_rounded,
-  independent, independent_around, names,
-}
+import ../support/expectations { expect_estimate, expect_places, expect_rounded, expect_surprises }
+import ../support/models { correlated_pair, independent, independent_around, names, with_flash }
 
 test "a reading moves its variable part of the way, and those that are correlated with it" {
   model = with_flash()

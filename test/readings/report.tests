@@ -1,9 +1,7 @@
 // The report, and the readings that it finds surprising.
 import normals { Model }
-import ../support/helpers {
-  correlated_pair, expect_places, expect_rounded, expect_surprises, independent, names, state,
-  with_flash,
-}
+import ../support/expectations { expect_places, expect_rounded, expect_surprises }
+import ../support/models { correlated_pair, independent, names, state, with_flash }
 
 test "the report has a reading as it was given, with its sum's estimate and its surprise" {
   expect correlated_pair().report().is_empty()

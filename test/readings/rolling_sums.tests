@@ -1,6 +1,7 @@
 // Readings of a rolling sum, where each shares variables with the ones before it.
 import normals { Model }
-import ../support/helpers { expect_places, expect_rounded, independent_around }
+import ../support/expectations { expect_places, expect_rounded }
+import ../support/models { independent_around }
 
 fn hundreds(size: Size) -> Model {
   independent_around(List.filled(size, 100.0), List.filled(size, 10.0))

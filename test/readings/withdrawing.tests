@@ -1,9 +1,8 @@
 // Withdrawing and replacing readings.
 import normals { Model }
 import random
-import ../support/helpers {
-  correlated_pair, expect_rounded, expect_surprises, from_loadings, with_flash,
-}
+import ../support/expectations { expect_rounded, expect_surprises }
+import ../support/models { correlated_pair, from_loadings, with_flash }
 
 fn expect_same_answers(model: Model, other: Model) {
   var rng = random.new(1), other_rng = random.new(1)

@@ -2,8 +2,8 @@
 import math
 import normals { Model }
 import random { Rng }
-import ./totals as adding_up { Total, expect_kept, given, sum_where }
-import ../support/helpers { independent_around }
+import ../support/models { independent_around }
+import ../support/rounded_rows { Total, expect_kept, given, sum_where }
 
 test "a grand total that only repeats its subtotals moves no fee" {
   means = List.filled_by(12, i => if i % 3 == 0 { 10.25 } else { 50.0 })

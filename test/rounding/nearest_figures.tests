@@ -1,7 +1,7 @@
 import normals { Model }
 import random
-import ../support/helpers { correlated_pair, expect_estimate, expect_surprises, independent }
-import ../support/helpers { independent_around, with_flash }
+import ../support/expectations { expect_estimate, expect_surprises }
+import ../support/models { correlated_pair, independent, independent_around, with_flash }
 
 fn rounded(model: Model, count: Size, decimals: Int) -> List<List<F64>> {
   var rng = random.new(1)

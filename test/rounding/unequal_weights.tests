@@ -1,8 +1,8 @@
 // Rounded draws with simple totals whose weights are unequal.
 import math
 import random { Rng }
-import ./totals as adding_up { Total, given, sum_where, weighted_units }
-import ../support/helpers { independent_around }
+import ../support/models { independent_around }
+import ../support/rounded_rows { Total, given, sum_where, weighted_units }
 
 test "a total with every other item taxed is rounded, whatever the seed" {
   wholes = List.filled_by(60, i => 5 + i % 2)

@@ -1,7 +1,8 @@
 // Random problems that can be given both to the package and to the exact model.
+import math
 import normals { Model }
 import random { Rng }
-import ./helpers { names }
+import ./models { names }
 
 // A problem in whole numbers. The package sees each variable multiplied by its unit, which is an
 // arbitrary float, so all that it's given has rounding error in it.
@@ -31,6 +32,20 @@ pub fn World.with_sums(edit rng: Rng, size: Size, decades: Size) -> World {
   }
 
   World.from_loadings(edit rng, loadings)
+}
+
+// Its first `count` variables are independent, with means of 0 and spreads of 1.
+pub fn World.with_unknowns(edit rng: Rng, size: Size, count: Size) -> World {
+  var world = World.new(edit rng, size, 0)
+  for i in 0..count {
+    world.means[i] = 0
+    for j in 0..size {
+      world.covariance[i][j] = if i == j { 1 } else { 0 }
+      world.covariance[j][i] = world.covariance[i][j]
+    }
+  }
+
+  world
 }
 
 fn random_loadings(edit rng: Rng, size: Size, decades: Size) -> List<List<Int>> {
@@ -139,4 +154,49 @@ pub fn World.size_of(
 // README.md allows a total 1e-14 of each figure, or 1e-12 of each starting spread.
 pub fn World.tolerance_of(self, statement: Statement, model: Model, told: [Statement]) -> F64 {
   1e-14 * @size_of(statement, model, told, 100.0)
+}
+
+pub fn expect_draws_obey(world: World, model: Model, told: [Statement], edit rng: Rng) {
+  rows = model.draw(edit rng, 3).rows
+  for statement in told {
+    if world.observation(statement) is some((i, value)) {
+      expect rows.all(row => row[i] == value)
+      continue
+    }
+
+    weights = List.filled_by(world.units.size, i => F64(statement.weights[i]) / world.units[i])
+    tolerance = 10.0 * world.tolerance_of(statement, model, told)
+    for row in rows {
+      expect math.exact_dot(weights, row).is_near(F64(statement.total), tolerance)
+    }
+  }
+}
+
+fn is_accepted(world: World, model: Model, statement: Statement, miss: F64) -> Bool {
+  var trial = copy model
+  world.tell(edit trial, statement, miss) catch :contradiction(_) { return false }
+  true
+}
+
+// Returns the largest miss that the model accepts, to within a factor of two and then `bits` more
+// binary digits.
+pub fn largest_miss(
+  world: World,
+  model: Model,
+  statement: Statement,
+  start: F64,
+  bits: Size,
+) -> F64? {
+  for halvings in 0..60 {
+    var miss = start.ldexp(-halvings)
+    if not is_accepted(world, model, statement, miss) { continue }
+    for bit in 1..=bits {
+      larger = miss + start.ldexp(-halvings - bit)
+      if is_accepted(world, model, statement, larger) { miss = larger }
+    }
+
+    return miss
+  }
+
+  none
 }
