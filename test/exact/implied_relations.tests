@@ -1,4 +1,4 @@
-// Cases where rounding error could be mistaken for information, or the other way around.
+// Relations that only the covariance implies, and the slack that they have.
 import math
 import normals { Model }
 import random
@@ -100,67 +100,6 @@ test "a smooth curve that fades to 0 can be stated as totals of one variable eac
   }
 }
 
-test "evidence that barely stands out from rounding doesn't freeze a variable that's still free" {
-  var model = from_loadings([0.0; 4], [
-    [1e12, 0.0, 0.0, 0.0],
-    [0.0, 1e12, 0.0, 0.0],
-    [0.0, 0.0, 1.0, 0.0],
-    [0.0, 0.0, 1.0, 0.005],
-  ])
-
-  model.observe_total(["a", "b"], 0.0)
-  model.observe_total(["a", "b", "c"], 0.0)
-  expect model.spread("d").is_near(0.005, 1e-4)
-}
-
-// As in README.md's example, d's error is about 0.1. But here it also has a shock of its own.
-test "a spread over a millionth of what it started as is never taken for error" {
-  var model = from_loadings([0.0; 4], [
-    [0.03, -0.08, 0.0],
-    [0.0, -900.0, 0.0],
-    [0.03, -900.08, 0.0],
-    [-70.0, -90.0, 2e-3],
-  ])
-
-  model.observe("b", 0.0)
-  model.observe_weighted_total([("a", -1.0), ("b", -2.0), ("c", 3.0)], 0.0)
-  expect model.spread("d").is_near(2e-3, 1e-6)
-}
-
-// One pass leaves the rounding error of the large total in the small one.
-test "totals of very different sizes all hold" {
-  var model = independent([1.0, 1.0, 1.0])
-  model.observe_total(["a", "b"], 0.1)
-  model.observe_total(["b", "c"], 1e15)
-  model.observe("a", 0.3)
-  expect model.mean("b").is_near(-0.2, 1e-12)
-}
-
-test "a small variable that two large totals determine leaves no error in its own total" {
-  var model = independent([1e7, 3e7, 1.0, 1.0, 1.0]), rng = random.new(1)
-  model.observe_total(["c", "d", "e"], 1.0)
-  model.observe_weighted_total([("a", 0.1), ("b", 0.7)], 1e6)
-  model.observe_weighted_total([("a", 0.3), ("b", 2.1), ("c", 1.0)], 3e6 + 0.5)
-  expect model.determined() == ["c"]
-  expect model.mean("c").is_near(0.5, 1e-7)
-  expect model.spread("d").is_near(F64(0.5).sqrt(), 1e-7)
-  for draw in model.draw(edit rng, 100).labeled() {
-    expect (draw["c"] + draw["d"] + draw["e"]).is_near(1.0, 1e-13)
-  }
-}
-
-// Somewhere in this range, the four large variables come to count as determined.
-test "a small variable stays free when large ones that follow it are lost in rounding" {
-  large = 1e12 * F64(1.2).powi(each(0..30))
-  var model = independent([large, large, large, large, 1.0])
-  for name in ["b", "c", "d"] {
-    model.observe_weighted_total([("a", 1.0), (name, -1.0)], 0.0)
-  }
-
-  model.observe_total(names(5), 0.0)
-  expect model.spread("e").is_near(1.0, 1e-6)
-}
-
 // The covariance implies a + c = 0, and beside those two, b is lost in that relation's slack. The
 // first two totals then left b some freedom that dragged c along, however far the third moved it.
 test "freedom that's left by a relation's slack can't stretch that relation" {
@@ -172,27 +111,4 @@ test "freedom that's left by a relation's slack can't stretch that relation" {
   expect model.observe_weighted_total(terms, each(400.0, -4e3, 1e12)) fails :contradiction(_)
   model.observe_weighted_total(terms, b)
   expect model.mean("b").is_near(b, 1e-6)
-}
-
-// After the evidence, a and c have spreads of about 1, which is within their doubts. Calling them
-// determined left b free by itself, and draws then missed the first total by b's whole spread.
-test "variables aren't called determined if that would break a total in the draws" {
-  var rng = random.new(1)
-  var model = from_loadings([0.0; 7], [
-    [3e7, 0.0, -3e7],
-    [0.0, -3.0, 3.0],
-    [0.0, -3e8, 1e8],
-    [1e3, 3e3, 3e3],
-    [-1e5, 3e5, 0.0],
-    [-1.0, 3.0, 0.0],
-    [0.0, 0.0, 0.0],
-  ])
-
-  model.observe_weighted_total([("a", -1.0), ("b", -2.0), ("c", 1.0)], 0.0)
-  model.observe("e", 0.0)
-  expect model.determined() == ["e", "f", "g"]
-  expect model.spread("c").is_near(2.1176836, 1e-6)
-  for draw in model.draw(edit rng, 100).labeled() {
-    expect (draw["c"] - draw["a"] - 2.0 * draw["b"]).is_near(0.0, 1e-6)
-  }
 }

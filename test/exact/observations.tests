@@ -1,3 +1,4 @@
+// Observing one variable's value.
 import normals { Model }
 import random
 import ../support/expectations { expect_estimate }

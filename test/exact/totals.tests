@@ -1,3 +1,4 @@
+// Stating totals, and which of them are contradictions.
 import normals { Conflict }
 import random
 import ../support/expectations { expect_estimate }
@@ -58,48 +59,6 @@ test "a total has to agree with one that the covariance implies" {
   expect_estimate(shares, "a", 0.2, 0.01)
 }
 
-test "a variable that started out vague is neither determined early nor judged loosely" {
-  var model = independent([1e9, 1.0])
-  model.observe_total(["a", "b"], 100.0)
-  expect model.spread("a").is_near(1.0, 1e-6)
-  model.observe("a", 97.0)
-  expect_estimate(model, "b", 3.0, 0.0)
-  expect model.observe("b", 3.000001) fails :contradiction(_)
-}
-
-test "the rounding in a large total doesn't contradict a small variable" {
-  var model = from_loadings([1e9, 0.0, 0.0], [[1.0, 0.0, 0.0], [0.0, 1.0, 0.0], [0.0, 0.0, 1.0]])
-  model.observe_total(["a", "b"], 1e9 + 0.1)
-  model.observe_total(["b", "c"], 1.0)
-  model.observe("a", 1e9)
-  model.observe("b", 0.1)
-  expect_estimate(model, "c", 0.9, 0.0)
-}
-
-// In each case, one of the things that README.md lists gives a + b a tolerance of a millionth.
-test "a total that's stated again may be off by its tolerance, and no more" {
-  (mean, spread, total) = each((0.0, 1.0, 1e8), (5e7, 1.0, 0.0), (0.0, 5e5, 0.0))
-  var model = from_loadings([mean, mean], [[spread, 0.0], [0.0, spread]])
-  model.observe_total(["a", "b"], total)
-  sign = each(-1.0, 1.0)
-  expect model.observe_total(["a", "b"], total + sign * 1.1e-6) fails :contradiction(_)
-  model.observe_total(["a", "b"], total + sign * 0.9e-6)
-}
-
-test "an observed variable adds its value to a total's tolerance, and not its starting spread" {
-  var model = independent([1e9, 1e9])
-  model.observe("a", 3e6)
-  model.observe("b", -2e6)
-  expect model.observe_total(["a", "b"], 1e6 + 5.5e-8) fails :contradiction(_)
-  model.observe_total(["a", "b"], 1e6 + 4.5e-8)
-}
-
-test "figures that were rounded by hand contradict their total" {
-  var model = independent([10.0; 3])
-  for name in names(3) { model.observe(name, 33.33) }
-  expect model.observe_total(names(3), 100.0) fails :contradiction(_)
-}
-
 test "a total that's merely unlikely is accepted, however far away it is" {
   total = each(1e3, -1e15, 1e200)
   var model = from_loadings([1.0, 2.0, 3.0], [[3.0, 0.0], [0.0, 4.0], [3.0, 4.0]])
@@ -138,4 +97,13 @@ test "the first of many totals still holds after the last" {
   for row in model.draw(edit rng, 10).rows {
     for i in 0..60 { expect (row[i] + row[i + 1]).is_near(F64(i), 1e-12) }
   }
+}
+
+// One pass leaves the rounding error of the large total in the small one.
+test "totals of very different sizes all hold" {
+  var model = independent([1.0, 1.0, 1.0])
+  model.observe_total(["a", "b"], 0.1)
+  model.observe_total(["b", "c"], 1e15)
+  model.observe("a", 0.3)
+  expect model.mean("b").is_near(-0.2, 1e-12)
 }

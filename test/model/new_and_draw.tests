@@ -1,3 +1,4 @@
+// Creating a model, and drawing from it before any evidence.
 import math
 import normals { Estimate, Model }
 import random

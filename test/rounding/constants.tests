@@ -5,6 +5,24 @@ import random { Rng }
 import ../support/models { independent_around }
 import ../support/rounded_rows { Total, expect_kept, given, sum_where }
 
+test "a constant keeps its nearest figure, and the free variables make up the total" {
+  totals = [Total { weights: [1.0; 3], value: 10.0 }]
+  model = given(independent_around([0.49, 4.25, 5.26], [0.0, 5.0, 5.0]), totals)
+  expect expect_kept(model, totals, 100, 0)[0][0] == 0.0
+}
+
+test "constants that make up a total by themselves move, the same way in every draw" {
+  totals = [sum_where(4, 1.0, i => i < 3), Total { weights: [1.0; 4], value: 8.0 }]
+  model = given(independent_around([0.4, 0.35, 0.25, 0.0], [0.0, 0.0, 0.0, 1.0]), totals)
+  expect expect_kept(model, totals, 5, 0)[0] == [1.0, 0.0, 0.0, 7.0]
+}
+
+test "constants move if the free variables couldn't always make up for them" {
+  totals = [Total { weights: [1.0; 5], value: 10.0 }]
+  model = given(independent_around([0.4, 0.45, 0.4, 4.4, 4.35], [0.0, 0.0, 0.0, 5.0, 5.0]), totals)
+  expect expect_kept(model, totals, 100, 0)[0][..3] == [0.0, 1.0, 0.0]
+}
+
 test "a grand total that only repeats its subtotals moves no fee" {
   means = List.filled_by(12, i => if i % 3 == 0 { 10.25 } else { 50.0 })
   spreads = List.filled_by(12, i => if i % 3 == 0 { 0.0 } else { 5.0 })
@@ -73,6 +91,31 @@ test "a constant beside a tie keeps its nearest figure" {
   (means, figure) = each(([2.675, 50.004, 47.321], 2.67), ([0.125, 50.006, 49.869], 0.13))
   (model, totals) = hundred_with_constant(means)
   expect expect_kept(model, totals, 1000, 2)[0][0] == figure
+}
+
+// The truth adds up to a whole number over each of these ranges.
+fn nested_totals(edit rng: Rng, edit truth: [F64], start: Int, end: Int) -> List<Total> {
+  middle = rng.between(start, end)
+  inner = if end - start > 2 and start < middle < end {
+    nested_totals(edit rng, edit truth, start, middle)
+  } else {
+    []
+  }
+
+  sum = math.exact_sum(truth[start..end])
+  truth[end - 1] += sum.round() - sum
+  inner + [sum_where(truth.size, sum.round(), i => start <= i < end)]
+}
+
+test "nested totals are never refused, whatever constants are in them" (seed: u32) {
+  var rng = random.new(seed)
+  var truth = List.filled_by(20, _ => F64(rng.below(3)) + 0.3 + F64(rng.below(5)) / 20.0)
+  middle = rng.between(1, 19)
+  totals =
+    nested_totals(edit rng, edit truth, 0, middle) + nested_totals(edit rng, edit truth, middle, 20)
+  share = rng.float()
+  spreads = truth.map(_ => if rng.chance(share) { 0.0 } else { 3.0 })
+  _ = expect_kept(given(independent_around(truth, spreads), totals), totals, 20, 0)
 }
 
 // Each variable is in one of 6 groups, or in none. A group may be inside an earlier one.

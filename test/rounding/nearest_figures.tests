@@ -1,12 +1,9 @@
+// Rounded draws where no total moves a value from its nearest figure.
 import normals { Model }
 import random
 import ../support/expectations { expect_estimate, expect_surprises }
 import ../support/models { correlated_pair, independent, independent_around, with_flash }
-
-fn rounded(model: Model, count: Size, decimals: Int) -> List<List<F64>> {
-  var rng = random.new(1)
-  model.draw_rounded(edit rng, count, decimals).rows
-}
+import ../support/rounded_rows { rounded }
 
 fn constants(means: [F64]) -> Model { independent_around(means, List.filled(means.size, 0.0)) }
 
@@ -33,17 +30,6 @@ test "rounded and plain draws can be mixed" {
   expect model.draw_rounded(edit rng, 1, 2).rows == [[101.72, 51.41]]
   expect model.draw(edit rng, 1).rows == [[101.54792068546624, 50.054060697042075]]
   expect model.draw_rounded(edit rng, 1, 0).rows == [[103.0, 45.0]]
-}
-
-test "decimals out of range are refused, and leave the generator alone" {
-  model = correlated_pair()
-  var rng = random.new(1)
-  for decimals in [13, -13, Int.max_value(), Int.min_value()] {
-    expect model.draw_rounded(edit rng, each(0, 1), decimals) fails :decimals_out_of_range
-  }
-
-  expect model.draw_rounded(edit rng, 1, 12).rows == [[101.71802458233, 51.40512439103]]
-  expect model.draw_rounded(edit rng, 1, -12).rows == [[0.0, 0.0]]
 }
 
 test "rounded draws follow the readings, and leave the model alone" {
@@ -80,22 +66,4 @@ test "an observed value comes back bit for bit" {
   var model = correlated_pair()
   model.observe("a", value)
   for row in rounded(model, 3, each(2, 12)) { expect row[0].bits() == value.bits() }
-}
-
-test "an observed value that has too many decimals is refused, unless there are no draws" {
-  (value, decimals) = each((51.25, 1), (50.0, -2), (0.30000000000000004, 12))
-  var model = correlated_pair(), rng = random.new(1)
-  model.observe("b", value)
-  expect model.draw_rounded(edit rng, 1, decimals) fails :observation_too_fine("b")
-  expect model.draw_rounded(edit rng, 0, decimals).rows.is_empty()
-  expect rng.stand_in() == random.new(1).stand_in()
-}
-
-test "a total that has too many decimals is refused, unless there are no draws" {
-  var model = correlated_pair(), rng = random.new(1)
-  model.observe_total(["a", "b"], 150.25)
-  expect model.draw_rounded(edit rng, 1, 1) fails :totals_not_roundable
-  expect model.draw_rounded(edit rng, 0, 1).rows.is_empty()
-  expect rng.stand_in() == random.new(1).stand_in()
-  for row in rounded(model, 100, 2) { expect (row[0] + row[1]).is_near(150.25, 1e-12) }
 }

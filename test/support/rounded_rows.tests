@@ -59,3 +59,9 @@ pub fn units_in(figure: F64, decimals: Int) -> Int {
 pub fn weighted_units(row: [F64], wholes: [Int], decimals: Int) -> Int {
   List.filled_by(row.size, i => wholes[i] * units_in(row[i], decimals)).sum()
 }
+
+// Returns the rows for a seed of 1.
+pub fn rounded(model: Model, count: Size, decimals: Int) -> List<List<F64>> {
+  var rng = random.new(1)
+  model.draw_rounded(edit rng, count, decimals).rows
+}

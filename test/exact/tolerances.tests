@@ -1,8 +1,51 @@
-// Totals of figures that are far larger than the differences that matter.
+// How far a total may miss, from both sides.
 import math
 import normals { Conflict }
 import random
-import ../support/models { independent_around, names, state }
+import ../support/expectations { expect_estimate }
+import ../support/models { from_loadings, independent, independent_around, names, state }
+
+// In each case, one of the things that README.md lists gives a + b a tolerance of a millionth.
+test "a total that's stated again may be off by its tolerance, and no more" {
+  (mean, spread, total) = each((0.0, 1.0, 1e8), (5e7, 1.0, 0.0), (0.0, 5e5, 0.0))
+  var model = from_loadings([mean, mean], [[spread, 0.0], [0.0, spread]])
+  model.observe_total(["a", "b"], total)
+  sign = each(-1.0, 1.0)
+  expect model.observe_total(["a", "b"], total + sign * 1.1e-6) fails :contradiction(_)
+  model.observe_total(["a", "b"], total + sign * 0.9e-6)
+}
+
+test "an observed variable adds its value to a total's tolerance, and not its starting spread" {
+  var model = independent([1e9, 1e9])
+  model.observe("a", 3e6)
+  model.observe("b", -2e6)
+  expect model.observe_total(["a", "b"], 1e6 + 5.5e-8) fails :contradiction(_)
+  model.observe_total(["a", "b"], 1e6 + 4.5e-8)
+}
+
+test "a variable that started out vague is neither determined early nor judged loosely" {
+  var model = independent([1e9, 1.0])
+  model.observe_total(["a", "b"], 100.0)
+  expect model.spread("a").is_near(1.0, 1e-6)
+  model.observe("a", 97.0)
+  expect_estimate(model, "b", 3.0, 0.0)
+  expect model.observe("b", 3.000001) fails :contradiction(_)
+}
+
+test "the rounding in a large total doesn't contradict a small variable" {
+  var model = from_loadings([1e9, 0.0, 0.0], [[1.0, 0.0, 0.0], [0.0, 1.0, 0.0], [0.0, 0.0, 1.0]])
+  model.observe_total(["a", "b"], 1e9 + 0.1)
+  model.observe_total(["b", "c"], 1.0)
+  model.observe("a", 1e9)
+  model.observe("b", 0.1)
+  expect_estimate(model, "c", 0.9, 0.0)
+}
+
+test "figures that were rounded by hand contradict their total" {
+  var model = independent([10.0; 3])
+  for name in names(3) { model.observe(name, 33.33) }
+  expect model.observe_total(names(3), 100.0) fails :contradiction(_)
+}
 
 test "two timestamps can't be both 5 and 8 apart" {
   var model = independent_around([1.8e12, 1.8e12 + 10.0], [10.0, 10.0])
