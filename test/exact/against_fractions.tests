@@ -3,24 +3,9 @@
 import math
 import normals { Model }
 import random { Rng }
+import ../support/agreement { Leeway, expect_agreement, expect_same_determined }
 import ../support/fractions { Exact }
 import ../support/world { Statement, World, expect_draws_obey }
-
-fn expect_agreement(world: World, model: Model, exact: Exact) {
-  determined = model.determined()
-  for i, estimate in model.estimates() {
-    expect determined.has(estimate.name) == exact.is_determined(i)
-    expect (estimate.mean / world.units[i]).is_near(exact.mean(i), 1e-8 * world.spread(i) + 1e-12)
-    expect (estimate.spread / world.units[i]).is_near(
-      exact.covariance(i, i).sqrt(),
-      1e-8 * world.spread(i),
-    )
-    for j in 0..i {
-      covariance = model.covariance(estimate.name, model.names[j]) / world.units[i] / world.units[j]
-      expect covariance.is_near(exact.covariance(i, j), 1e-8 * world.spread(i) * world.spread(j))
-    }
-  }
-}
 
 fn expect_sum_agrees(world: World, model: Model, exact: Exact, weights: [Int]) {
   sum = model.estimate_weighted_total(world.terms(weights))
@@ -59,7 +44,11 @@ fn compare(seed: Int, size: Size, decades: Size) {
     world.tell(edit model, statement)
     exact.observe(statement.weights, statement.total)
     told.push(statement)
-    expect_agreement(world, model, exact)
+    expect_agreement(world, model, exact, 1e-8, i => {
+      Leeway { yardstick: world.spread(i), extra_for_mean: 1e-12 }
+    })
+
+    expect_same_determined(model, exact)
     expect_draws_obey(world, model, told, edit rng)
   }
 }
@@ -93,7 +82,7 @@ fn expect_within_limits(world: World, model: Model, exact: Exact, told: [Stateme
     alone = world.truth_about(List.filled_by(world.units.size, j => if j == i { 1 } else { 0 }))
     allowed = limit(world, model, exact, told, alone)
     expect (estimate.mean / world.units[i]).is_near(exact.mean(i), allowed)
-    expect (estimate.spread / world.units[i]).is_near(exact.covariance(i, i).sqrt(), allowed)
+    expect (estimate.spread / world.units[i]).is_near(exact.spread(i), allowed)
   }
 }
 

@@ -2,7 +2,7 @@
 import math
 import normals { Model }
 import random
-import ../support/models { from_loadings, independent, names }
+import ../support/models { from_loadings, independent, names, smooth_curve }
 
 // The entries add up to exactly 0, but the rows only do so to eight places.
 test "restating a total that a rounded covariance implies takes no freedom away" {
@@ -72,11 +72,7 @@ test "a relation's slack is magnified in what follows from it, until the relatio
 test "every point of a smooth curve can be observed, though rounding hides most of its freedom" {
   reach = each(3.0, 6.0, 20.0)
   var rng = random.new(each(0..3))
-  loadings =
-    List.filled_by(40, i => List.filled_by(60, j => (-(F64(i + 10 - j) / reach).powi(2)).exp()))
-  shocks = List.filled_by(60, _ => rng.normal())
-  curve = loadings.map(row => math.dot(row, shocks))
-  start = from_loadings(List.filled(40, 0.0), loadings)
+  (start, curve) = smooth_curve(reach, List.filled_by(60, _ => rng.normal()))
   var model = copy start
   for at, name in names(40) {
     model.observe(name, curve[at])
@@ -91,13 +87,10 @@ test "every point of a smooth curve can be observed, though rounding hides most 
 // These totals have no figures to speak of, so only the starting spreads give them a tolerance.
 test "a smooth curve that fades to 0 can be stated as totals of one variable each" {
   var rng = random.new(each(0..3))
-  loadings =
-    List.filled_by(40, i => List.filled_by(60, j => (-(F64(i + 10 - j) / 3.0).powi(2)).exp()))
   shocks = List.filled_by(60, j => if j < 15 { rng.normal() } else { 0.0 })
-  var model = from_loadings(List.filled(40, 0.0), loadings)
-  for at, name in names(40) {
-    expect model.observe_total([name], math.dot(loadings[at], shocks)) succeeds
-  }
+  (start, curve) = smooth_curve(3.0, shocks)
+  var model = copy start
+  for at, name in names(40) { expect model.observe_total([name], curve[at]) succeeds }
 }
 
 // The covariance implies a + c = 0, and beside those two, b is lost in that relation's slack. The

@@ -1,6 +1,7 @@
 // Variables that are given a huge spread, to mean "unknown".
 import normals { Model }
 import random { Rng }
+import ../support/agreement { Leeway, expect_agreement, expect_same_determined }
 import ../support/fractions { Exact }
 import ../support/models { from_loadings, independent, names, state }
 import ../support/world { Statement, World }
@@ -14,17 +15,6 @@ test "an unknown variable takes its mean and spread from a total" {
   expect model.determined().is_empty()
   expect model.draw(edit rng, 1000).rows.all(row => (row[0] + row[1]).is_near(100.0, 0.01))
   expect model.observe_total(["a", "b"], each(100.5, 900.0)) fails :contradiction(_)
-}
-
-fn expect_exact(world: World, model: Model, exact: Exact, scales: [Int]) {
-  for i, estimate in model.estimates() {
-    scale = F64(scales[i])
-    spread = scale * exact.covariance(i, i).sqrt()
-    error = 1e-6 * (1.0 + spread)
-    expect (scale * estimate.mean / world.units[i]).is_near(scale * exact.mean(i), error)
-    expect (scale * estimate.spread / world.units[i]).is_near(spread, error)
-    expect model.determined().has(estimate.name) == exact.is_determined(i)
-  }
 }
 
 type Few = Int where 1 <= it <= 7
@@ -61,7 +51,11 @@ test "totals with an unknown variable agree with the exact model, in any order a
     world.tell(edit model, statement)
     exact.observe(weights, statement.total)
     told.push(plain)
-    expect_exact(world, model, exact, scales)
+    expect_agreement(world, model, exact, 1e-6, i => {
+      Leeway { yardstick: 1.0 / F64(scales[i]) + exact.spread(i) }
+    })
+
+    expect_same_determined(model, exact)
   }
 }
 

@@ -28,7 +28,7 @@ fn expect_draws_follow(world: World, model: Model, exact: Exact, edit rng: Rng) 
   rows = model.draw(edit rng, draw_count).rows
   free = List.filled_by(world.units.size, i => i).filter(i => not exact.is_determined(i))
   expect free.size >= 12
-  spreads = free.map(i => exact.covariance(i, i).sqrt())
+  spreads = free.map(i => exact.spread(i))
   scores = List.filled_by(free.size, at => {
     (i, mean) = (free[at], exact.mean(free[at]))
     rows.map(row => (row[i] / world.units[i] - mean) / spreads[at])

@@ -2,6 +2,7 @@
 import math
 import normals { Model }
 import random { Rng }
+import ../support/agreement { Leeway, expect_agreement }
 import ../support/fractions { Exact }
 import ../support/world { Statement, World, expect_draws_obey }
 
@@ -28,35 +29,25 @@ fn Story.give(edit self, edit model: Model, take given: Given, unit: F64) {
   @readings.push(given)
 }
 
-// Each figure has to be right to `share` of the spread that's left, and a little of the figures. A
-// weight of `scales[i]` puts a variable in the units of those figures.
-fn Story.expect_agreement(self, model: Model, share: F64, figures: F64, scales: [Int]) {
+// Each answer has to be right to `share` of the spread that's left, and a mean may be off by
+// `extra` too. A weight of `scales[i]` puts a variable in the units of that extra.
+fn Story.expect_estimates(self, model: Model, share: F64, extra: F64, scales: [Int]) {
   exact = @exact()
-  spreads = List.filled_by(scales.size, i => exact.covariance(i, i).sqrt())
-  for i, estimate in model.estimates() {
-    unit = @world.units[i]
-    allowed = share * spreads[i] + figures / F64(scales[i])
-    expect (estimate.mean / unit).is_near(exact.mean(i), allowed)
-    if exact.is_determined(i) { continue }
-    expect (estimate.spread / unit).is_near(spreads[i], share * spreads[i])
-    for j in 0..i {
-      if exact.is_determined(j) { continue }
-      covariance = model.covariance(estimate.name, model.names[j]) / unit / @world.units[j]
-      expect covariance.is_near(exact.covariance(i, j), share * spreads[i] * spreads[j])
-    }
-  }
+  expect_agreement(@world, model, exact, share, i => {
+    Leeway { yardstick: exact.spread(i), extra_for_mean: extra / F64(scales[i]) }
+  })
 }
 
-fn Story.expect_report(self, model: Model, at: Int, share: F64, figures: F64) {
+fn Story.expect_report(self, model: Model, at: Int, share: F64, extra: F64) {
   (line, given, exact, others) = (model.report()[at], @readings[at], @exact(), @exact(at))
   margin = F64(given.margin)
   unit = line.margin / margin
-  expect (line.mean / unit).is_near(exact.mean_of(given.weights), share * margin + figures)
+  expect (line.mean / unit).is_near(exact.mean_of(given.weights), share * margin + extra)
   expect (line.spread / unit).is_near(exact.spread_of(given.weights), share * margin)
 
   gap_spread = others.spread_of(given.weights).hypot(margin)
   surprise = (F64(given.value) - others.mean_of(given.weights)) / gap_spread
-  expect line.surprise.is_near(surprise, share * (1.0 + surprise.abs()) + figures / margin)
+  expect line.surprise.is_near(surprise, share * (1.0 + surprise.abs()) + extra / margin)
 }
 
 // The sums often repeat or build on earlier ones, and the readings of them disagree by up to
@@ -90,12 +81,12 @@ fn compare(seed: Int, size: Size, decades: Size, wildness: Size, step_count: Siz
 
   // The units round the covariance, so its relations hold only to a share of how far the means
   // move.
-  figures = 1e-9 * (1.0 + largest) * F64(10.pow(decades))
-  story.expect_agreement(model, 1e-6, figures, List.filled(size, 1))
+  extra = 1e-9 * (1.0 + largest) * F64(10.pow(decades))
+  story.expect_estimates(model, 1e-6, extra, List.filled(size, 1))
   expect_draws_obey(world, model, story.told, edit rng)
   for at in rng.sample(List.filled_by(story.readings.size, at => at), min(story.readings.size, 3)) {
     scale = story.readings[at].weights.map(weight => weight.abs()).max() else 0
-    story.expect_report(model, at, 1e-6, figures * F64(scale + 1))
+    story.expect_report(model, at, 1e-6, extra * F64(scale + 1))
   }
 }
 
@@ -142,7 +133,7 @@ fn compare_unknowns(seed: Int, size: Size) {
     }
   }
 
-  story.expect_agreement(model, 1e-6, 1e-6, scales)
+  story.expect_estimates(model, 1e-6, 1e-6, scales)
   for at in 0..story.readings.size { story.expect_report(model, at, 1e-6, 1e-6) }
 }
 
@@ -169,7 +160,7 @@ fn compare_flows(seed: Int, size: Size) {
     }
   }
 
-  story.expect_agreement(model, 1e-6, 1e-6, List.filled(size, scale))
+  story.expect_estimates(model, 1e-6, 1e-6, List.filled(size, scale))
   for at in 0..story.readings.size { story.expect_report(model, at, 1e-6, 1e-6) }
 }
 
@@ -236,7 +227,7 @@ fn compare_chain(seed: Int, size: Size) {
     Given { weights: List.filled(size, 1), value: 100 * size, margin: 50 },
     1.0,
   )
-  story.expect_agreement(model, 1e-6, 1e-9, List.filled(size, 1))
+  story.expect_estimates(model, 1e-6, 1e-9, List.filled(size, 1))
   expect_draws_obey(world, model, story.told, edit rng)
   expect model.report().all(line => line.surprise.is_finite())
   story.expect_report(model, rng.below(story.readings.size), 1e-6, 1e-9)

@@ -5,7 +5,7 @@ import normals { Model }
 import random { Rng }
 import ../support/expectations { expect_rounded }
 import ../support/fractions { Exact }
-import ../support/models { from_loadings, independent, independent_around, state }
+import ../support/models { from_loadings, independent, independent_around, smooth_curve, state }
 import ../support/world { Statement, World, expect_draws_obey, largest_miss }
 
 // Its margin is down to a millionth of its terms' spreads, and it's up to 1e12 of them off.
@@ -151,11 +151,8 @@ test "readings of two unknowns in one total inform its small term" {
 test "honest readings of a smooth curve are unsurprising, and wild ones are accepted" {
   (reach, wildness) = (each(2.0, 6.0, 20.0), each(1.0, 1e6))
   var rng = random.new(each(0..2))
-  loadings =
-    List.filled_by(40, i => List.filled_by(60, j => (-(F64(i + 10 - j) / reach).powi(2)).exp()))
-  shocks = List.filled_by(60, _ => rng.normal())
-  curve = loadings.map(row => math.dot(row, shocks))
-  var model = from_loadings(List.filled(40, 0.0), loadings)
+  (start, curve) = smooth_curve(reach, List.filled_by(60, _ => rng.normal()))
+  var model = copy start
   for label in 0..30 {
     var weights = List.filled(40, 0.0)
     for _ in 0..rng.between(1, 4) { weights[rng.below(40)] = rng.normal() }

@@ -25,6 +25,7 @@ pub fn Exact.new(means: [Int], covariance: [List<Int>]) -> Exact {
 
 pub fn Exact.mean(self, i: Int) -> F64 { @to_float(@means[i]) }
 pub fn Exact.covariance(self, i: Int, j: Int) -> F64 { @to_float(@covariances[i][j]) }
+pub fn Exact.spread(self, i: Int) -> F64 { @covariance(i, i).sqrt() }
 pub fn Exact.is_determined(self, i: Int) -> Bool { @covariances[i][i].is_zero() }
 
 pub fn Exact.mean_of(self, weights: [Int]) -> F64 { @to_float(weighted(@means, weights)) }

@@ -31,6 +31,14 @@ pub fn with_flash() -> Model {
   model
 }
 
+// Forty points on a smooth curve, and their values for these 60 shocks. Each shock moves the points
+// that are within about `reach` of it.
+pub fn smooth_curve(reach: F64, shocks: [F64]) -> (Model, List<F64>) {
+  loadings =
+    List.filled_by(40, i => List.filled_by(60, j => (-(F64(i + 10 - j) / reach).powi(2)).exp()))
+  (from_loadings(List.filled(40, 0.0), loadings), loadings.map(row => math.dot(row, shocks)))
+}
+
 pub fn names(count: Size) -> List<Text> {
   List.filled_by(count, i => if i < 26 { "{Char(u8(97 + i))}" } else { "x{i}" })
 }
