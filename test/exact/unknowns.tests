@@ -17,15 +17,37 @@ test "an unknown variable takes its mean and spread from a total" {
   expect model.observe_total(["a", "b"], each(100.5, 900.0)) fails :contradiction(_)
 }
 
-type Few = Int where 1 <= it <= 7
+// README.md's limit: a total other than 0 is beyond precision if its tolerance is over a hundredth
+// both of its magnitude and of some term's starting spread.
+fn is_past_limit(
+  world: World,
+  model: Model,
+  told: [Statement],
+  statement: Statement,
+  miss: F64,
+) -> Bool {
+  value = F64(statement.total) + miss
+  if value == 0.0 or world.observation(statement) is not none { return false }
+
+  observed = told.filter_map(each => world.observation(each)).map(((i, _)) => i)
+  var spreads = List<F64>(), magnitude = 0.0
+  for i, weight in statement.weights {
+    if observed.has(i) {
+      magnitude += (F64(weight) * model.mean(model.names[i]) / world.units[i]).abs()
+    } else {
+      magnitude += (F64(weight) * F64(world.means[i])).abs()
+      spreads.push(F64(weight.abs()) * world.spread(i))
+    }
+  }
+
+  second = spreads.sorted().reversed().get(1) else 0.0
+  limit = 100.0 * 1e-12 * spreads.sum(spread => min(spread, 1e9 * second))
+  max(magnitude, value.abs()) < limit and spreads.any(spread => 0.0 < spread < limit)
+}
 
 // A weight of 1e15 on a spread of 1 is a spread of 1e15 in other units. The totals are of a few
 // units or a few thousand, or all 0, and each names at most one of the unknown variables.
-test "totals with an unknown variable agree with the exact model, in any order and units" (
-  seed: u32,
-  size: Few,
-  is_all_zero: Bool,
-) {
+fn compare(seed: Int, size: Size, is_all_zero: Bool) {
   var rng = random.new(seed)
   count = rng.between(1, size)
   var world = World.with_unknowns(edit rng, size, count)
@@ -45,7 +67,12 @@ test "totals with an unknown variable agree with the exact model, in any order a
     // A total is allowed a thousandth of its second largest spread, which is at most about 20.
     if exact.knows_total(weights) {
       multiples = exact.split(weights).multiples.sum(multiple => multiple.abs())
-      expect world.tell(edit model, statement, 0.05 * (1.0 + multiples)) fails :contradiction(_)
+      miss = 0.05 * (1.0 + multiples)
+      if is_past_limit(world, model, told, statement, miss) {
+        expect world.tell(edit model, statement, miss) fails :beyond_precision
+      } else {
+        expect world.tell(edit model, statement, miss) fails :contradiction(_)
+      }
     }
 
     world.tell(edit model, statement)
@@ -58,6 +85,19 @@ test "totals with an unknown variable agree with the exact model, in any order a
     expect_same_determined(model, exact)
   }
 }
+
+type Few = Int where 1 <= it <= 7
+
+test "totals with an unknown variable agree with the exact model, in any order and units" (
+  seed: u32,
+  size: Few,
+  is_all_zero: Bool,
+) {
+  compare(seed, size, is_all_zero)
+}
+
+// One lie is a total of 0.25, of an unknown and terms whose spreads are 11, 3.3 and 1.
+test "a lie that's past the limit on unknowns is beyond precision" { compare(941348368, 4, true) }
 
 test "one unknown variable is answered however vague it is, and whatever the total" {
   spread = each(1e12, 1e15, 1e30, 1e150)
