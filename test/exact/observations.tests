@@ -2,7 +2,8 @@
 import normals { Model }
 import random
 import ../support/expectations { expect_estimate }
-import ../support/models { from_loadings, independent }
+import ../support/models { correlated_pair, from_loadings, independent }
+import ../support/rounded_rows { rounded }
 
 // c is a + b.
 fn parts_and_sum() -> Model {
@@ -47,6 +48,16 @@ test "a variable can be observed again, but only with the very same value" {
   model.observe("a", 0.3)
   model.observe("a", 0.3)
   expect model.observe("a", 0.1 + 0.2) fails :contradiction(_)
+}
+
+test "0 and -0 are the same observation, and the first is kept" {
+  first = each(0.0, -0.0)
+  var model = correlated_pair(), rng = random.new(1)
+  model.observe("a", first)
+  model.observe("a", -first)
+  expect model.mean("a").bits() == first.bits()
+  expect model.draw(edit rng, 1).rows[0][0].bits() == first.bits()
+  expect rounded(model, 1, 2)[0][0].bits() == first.bits()
 }
 
 test "a contradiction says what was stated and what was implied" {

@@ -1,8 +1,8 @@
 // Stating totals, and which of them are contradictions.
-import normals { Conflict }
+import normals { Conflict, Model }
 import random
-import ../support/expectations { expect_estimate }
-import ../support/models { from_loadings, independent, names }
+import ../support/expectations { expect_estimate, expect_rounded }
+import ../support/models { correlated_pair, from_loadings, independent, names }
 
 test "a total's surprise is shared out in proportion to variance" {
   var model = independent([3.0, 4.0, 1.0]), rng = random.new(1)
@@ -65,6 +65,22 @@ test "a total that's merely unlikely is accepted, however far away it is" {
   model.observe_total(["a", "b"], total)
   expect model.mean("c").is_near(total, 1e-12 * total.abs())
   expect model.spread("a").is_near(2.4, 1e-12)
+}
+
+// The bits of each mean and spread, and of three draws.
+fn bits_of_answers(model: Model) -> List<u64> {
+  var rng = random.new(1)
+  estimates = model.estimates().flat_map(each => [each.mean, each.spread])
+  (estimates + model.draw(edit rng, 3).rows.join([])).map(value => value.bits())
+}
+
+test "stating a total again does nothing, in whatever order its terms come" {
+  var model = correlated_pair()
+  model.observe_total(["a", "b"], 160.0)
+  expect_rounded(model, "a", 104.3077, 1.9846)
+  before = bits_of_answers(model)
+  model.observe_weighted_total([("b", 1.0), ("a", 1.0)], 160.0)
+  expect bits_of_answers(model) == before
 }
 
 test "a total of nothing is 0" {

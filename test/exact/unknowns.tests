@@ -2,8 +2,9 @@
 import normals { Model }
 import random { Rng }
 import ../support/agreement { Leeway, expect_agreement, expect_same_determined }
+import ../support/expectations { expect_rounded }
 import ../support/fractions { Exact }
-import ../support/models { from_loadings, independent, names, state }
+import ../support/models { from_loadings, independent, independent_around, names, state }
 import ../support/world { Statement, World }
 
 test "an unknown variable takes its mean and spread from a total" {
@@ -164,6 +165,19 @@ test "unknown variables are pinned through each other" {
   state(edit model, [0.0, 1.0, -1.0, 0.0, 0.0], 0.0)
   state(edit model, [0.0, 0.0, 1.0, -1.0, 0.0], 0.0)
   expect model.estimates().all(estimate => estimate.spread.is_near(1.0, 1e-3))
+}
+
+test "unknown flows that balance take their estimates from the known ones" {
+  var model = independent_around([0.0, 0.0, 0.0, 50.0, 40.0], [1e6, 1e6, 1e6, 10.0, 10.0])
+  state(edit model, [1.0, -1.0, -1.0, 0.0, 0.0], 0.0)
+  state(edit model, [0.0, 1.0, 1.0, -1.0, -1.0], 0.0)
+  expect_rounded(model, "a", 90.0, 14.1421)
+  expect model.determined().is_empty()
+
+  model.observe("a", 100.0)
+  expect_rounded(model, "d", 55.0, 7.0711)
+  expect_rounded(model, "e", 45.0, 7.0711)
+  expect model.determined() == ["a"]
 }
 
 test "sixty unknown variables can be observed after their total" {

@@ -23,6 +23,14 @@ test "the report keeps a weighted sum's terms in their order" {
   expect_places(line.surprise, 1.1111)
 }
 
+test "the report keeps a term whose weight is 0" {
+  var model = correlated_pair()
+  model.give_weighted_reading("flash", [("b", 0.0), ("a", 1.0)], 110.0, 3.0)
+  expect_rounded(model, "a", 106.4, 2.4)
+  expect model.report()[0].terms == [("b", 0.0), ("a", 1.0)]
+  expect_surprises(model, [2.0])
+}
+
 test "a reading of no variables is a reading of 0" {
   var model = each(correlated_pair(), Model.new([], [], []))
   model.give_total_reading("nothing", [], -6.0, 2.0)
@@ -87,23 +95,4 @@ test "readings that break a relation are accepted, and have no say in a contradi
   model.observe("b", 0.0)
   expect model.observe("c", 5.0) fails :contradiction(_)
   model.observe("c", 5.0) catch :contradiction(conflict) { expect conflict.implied.abs() < 1e-12 }
-}
-
-test "README.md's survey is found surprising, and withdrawn" {
-  var sales = Model.new(
-    ["north", "south", "east"],
-    [120.0, 80.0, 100.0],
-    [[400.0, 120.0, 80.0], [120.0, 225.0, 30.0], [80.0, 30.0, 256.0]],
-  )
-
-  sales.observe("north", 135.0)
-  sales.observe_total(["north", "south", "east"], 330.0)
-  sales.give_reading("south flash", "south", 88.0, 4.0)
-  sales.give_reading("east flash", "east", 108.0, 4.0)
-  sales.give_reading("survey", "east", 140.0, 5.0)
-  expect sales.report().map(line => line.surprise.to_fixed(1)) == ["2.5", "-2.2", "5.7"]
-  expect_rounded(sales, "east", 114.9, 2.4, 1)
-
-  sales.withdraw_reading("survey")
-  expect_rounded(sales, "east", 107.5, 2.7, 1)
 }

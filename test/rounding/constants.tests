@@ -3,7 +3,7 @@ import math
 import normals { Model }
 import random { Rng }
 import ../support/models { independent_around }
-import ../support/rounded_rows { Total, expect_kept, given, sum_where }
+import ../support/rounded_rows { Total, expect_kept, given, rounded, sum_where, units_in }
 
 test "a constant keeps its nearest figure, and the free variables make up the total" {
   totals = [Total { weights: [1.0; 3], value: 10.0 }]
@@ -55,6 +55,22 @@ test "constants move for a whole unit, even if floats round it down, and not for
   means = [base + 0.4, base + 0.4, base + last, 50.0, 50.0]
   model = given(independent_around(means, [0.0, 0.0, 0.0, 5.0, 5.0]), totals)
   expect expect_kept(model, totals, 100, 0)[0][..3] == [base + moved, base, base]
+}
+
+test "in a difference, the first of the constants that are closest to a tie moves" {
+  (b, figures) = each((20.625, [11.0, 21.0, 31.0]), (20.5625, [10.0, 20.0, 31.0]))
+  totals = [Total { weights: [1.0, -1.0, -1.0, 1.0, 1.0], value: 60.0 }]
+  model = independent_around([10.375, b, 30.625, 50.0, 50.0], [0.0, 0.0, 0.0, 5.0, 5.0])
+  for row in expect_kept(given(model, totals), totals, 1000, 0) { expect row[..3] == figures }
+}
+
+test "a constant that's already a figure is never moved to keep a total" {
+  totals = [Total { weights: [1.0, 2.0, 2.0], value: 20.0 }]
+  model = given(independent_around([7.0, 3.0, 3.0], [0.0, 1.0, 1.0]), totals)
+  expect rounded(model, 1, 0) fails :totals_not_roundable
+  for row in expect_kept(model, totals, 1000, 1) {
+    expect row[0] == 7.0 and units_in(row[1], 1) + units_in(row[2], 1) == 65
+  }
 }
 
 // Each mean in the taxed total is a little over 100, so no moves up of 5 and 6 make up its 3.

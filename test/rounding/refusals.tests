@@ -24,6 +24,15 @@ test "an observed value that has too many decimals is refused, unless there are 
   expect rng.stand_in() == random.new(1).stand_in()
 }
 
+test "the refusal names the first variable that's too fine, in the model's order" {
+  var model = correlated_pair()
+  model.observe("b", 51.25)
+  model.observe("a", 100.5)
+  expect rounded(model, 1, 0) fails :observation_too_fine("a")
+  expect rounded(model, 1, 1) fails :observation_too_fine("b")
+  expect rounded(model, 1, 2) == [[100.5, 51.25]]
+}
+
 test "a total that has too many decimals is refused, unless there are no draws" {
   var model = correlated_pair(), rng = random.new(1)
   model.observe_total(["a", "b"], 150.25)
