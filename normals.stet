@@ -4,21 +4,21 @@ pub module
 
 import math
 import random
-import ./core/covariance { checked_factor, shows_flaw }
 import ./core/equation { Equation }
-import ./core/evidence { Evidence, Fact }
-import ./core/fit { Fit }
-import ./core/grid { Decimals, Grid }
-import ./core/posterior { Solution, Unsolved }
-import ./core/prior { Prior }
-import ./core/reading { Reading }
+import ./core/exact/evidence { Evidence, Fact }
+import ./core/exact/posterior { Solution, Unsolved }
+import ./core/prior/covariance { checked_factor, shows_flaw }
+import ./core/prior/prior { Prior }
+import ./core/readings/fit { Fit }
+import ./core/readings/reading { Reading }
+import ./core/readings/tableau { Tableau }
+import ./core/readings/weighing { Weighed, can_weigh, keeps_determined, weigh }
 import ./core/refusal
-import ./core/rounding { Rounding, Target, are_roundings, is_row_rounding, targets_of }
+import ./core/rounding/grid { Decimals, Grid }
+import ./core/rounding/rounding { Rounding, Target, are_roundings, is_row_rounding, targets_of }
+import ./core/rounding/settling { settle }
 import ./core/samples
-import ./core/settling { settle }
-import ./core/tableau { Tableau }
 import ./core/variable { Variable, means_of }
-import ./core/weighing { Weighed, can_weigh, keeps_determined, weigh }
 
 pub type Refusal = refusal.Refusal
 pub type Combination = refusal.Combination

@@ -1,6 +1,6 @@
 // Evidence as a linear equation, and what it means for one to hold.
 import math
-import ./prior { Prior }
+import ./prior/prior { Prior }
 import ./variable { Variable, means_of }
 import ./vector
 

@@ -1,15 +1,15 @@
 // Rounds whole draws, so that the exact evidence still holds in them.
 import math
-import ./equation { Equation }
-import ./evidence { Evidence }
+import ../equation { Equation }
+import ../samples { Samples }
+import ../variable { Variable, means_of }
+import ../vector
+import ../exact/evidence { Evidence }
+import ../prior/prior { Prior }
 import ./grid { Decimals, Grid }
-import ./prior { Prior }
-import ./samples { Samples }
 import ./search { Goal, choose_moves }
 import ./simple { Ratio, Simple }
 import ./subset { choose_subset }
-import ./variable { Variable, means_of }
-import ./vector
 
 // A draw may miss a total by this many times what the means may.
 const draw_factor = 10.0

@@ -2,9 +2,9 @@
 // reading's error in margins, so this is a least squares problem. The tableau has made it well
 // conditioned, however far apart the spreads and margins are.
 import math
+import ../vector
 import ./row { Row, weighted_sum }
 import ./tableau { Tableau }
-import ./vector
 
 pub type Fit {
   variables: List<Row>,

@@ -1,10 +1,10 @@
 // A simple total has weights that, ignoring signs, are in the ratio of whole numbers up to 10. Its
 // figures add up to a whole number of steps, so it can be held exactly.
 import math
-import ./equation { Equation }
+import ../equation { Equation }
+import ../variable { Variable }
+import ../vector
 import ./grid { Grid }
-import ./variable { Variable }
-import ./vector
 
 pub const largest_whole = 10
 

@@ -1,7 +1,7 @@
 // A figure with a margin of error.
-import ./equation { Equation }
-import ./prior { Prior }
-import ./variable { Variable, means_of }
+import ../equation { Equation }
+import ../variable { Variable, means_of }
+import ../prior/prior { Prior }
 
 // A correlated term's rounding is in the same columns as the other terms, where it can hide 1e-13
 // of its spread. That's a ten-thousandth of a margin that's this share of it.

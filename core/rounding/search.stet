@@ -3,7 +3,7 @@
 // The dual simplex method finds the cheapest answer that may make part of a move. Where the sums
 // form a network, as nested totals or a table's rows and columns do, that answer has only whole
 // moves. Otherwise a move that's partly made is tried both ways (branch and bound).
-import ./vector
+import ../vector
 
 // A rate or a miss that's this small is rounding. A goal's largest weight should be about 1.
 const negligible = 1e-9

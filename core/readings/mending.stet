@@ -1,10 +1,10 @@
 // Mends the totals that rounding has broken, as it can when readings move the variables a long way.
-import ./equation { Equation }
-import ./prior { Prior }
+import ../equation { Equation }
+import ../variable { Variable, means_of }
+import ../vector
+import ../prior/prior { Prior }
 import ./row { weighted_sum }
 import ./tableau { Held, Tableau }
-import ./variable { Variable, means_of }
-import ./vector
 
 // A total that follows from some equations is no larger than their sizes together. If none has this
 // share of its size, it was broken by a term that was too faint to count, and not by rounding.

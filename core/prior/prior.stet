@@ -1,7 +1,7 @@
 // The distribution before any evidence.
+import ../variable { Variable }
+import ../vector
 import ./cholesky { Dependent, Factor }
-import ./variable { Variable }
-import ./vector
 
 pub data Prior { means: List<F64>, spreads: List<F64>, is_uncorrelated: List<Bool>, factor: Factor }
 

@@ -7,9 +7,9 @@
 // well be constant, and conditioning on it would take away real freedom for the sake of rounding
 // error. Its equation is met by moving the doubtful variables instead.
 import math
-import ./equation { Equation, tolerance, usable_share }
-import ./prior { Prior }
-import ./vector
+import ../equation { Equation, tolerance, usable_share }
+import ../vector
+import ../prior/prior { Prior }
 
 // A generous bound on the rounding error in a row, as a share of the spreads that went into it.
 pub const rounding_share = 1e-13

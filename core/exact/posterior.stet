@@ -1,10 +1,10 @@
 // The distribution given some equations. It's worked out from the prior each time, so that rounding
 // error doesn't build up from one piece of evidence to the next.
+import ../equation { Equation }
+import ../variable { Variable, means_of }
+import ../vector
+import ../prior/prior { Prior }
 import ./elimination { Elimination, Row, Source, Step, eliminate }
-import ./equation { Equation }
-import ./prior { Prior }
-import ./variable { Variable, means_of }
-import ./vector
 
 pub type Unsolved = inconsistent | beyond_precision
 

@@ -1,5 +1,5 @@
 // A quantity as a weighted sum of a tableau's columns.
-import ./elimination { rounding_share }
+import ../exact/elimination { rounding_share }
 
 // Each entry has its own bound on its rounding error, so that a small one can be told from rounding
 // beside a huge one. An entry that cancels to within its error is taken to be 0, and keeps that

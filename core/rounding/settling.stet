@@ -2,12 +2,12 @@
 // means given the exact evidence, and has to leave the free variables able to make up each total in
 // any draw.
 import math
-import ./equation { Equation }
+import ../equation { Equation }
+import ../variable { Variable, means_of }
+import ../vector
 import ./grid { Grid }
 import ./nesting { clusters, nested_groups, terms_of }
 import ./rounding { Rounding, Target }
-import ./variable { Variable, means_of }
-import ./vector
 
 // In the means, moving a free variable costs next to nothing, since its figure isn't kept.
 const free_price = 1e-3

@@ -8,13 +8,13 @@
 // Along a chain of sums, the entries of the rows that have no column can still grow exponentially.
 // So as soon as one is too large, its row takes that column. Each such exchange multiplies the
 // determinant of the rows that have columns by that entry, so they can't go round in a circle.
-import ./elimination { Source }
-import ./equation { Equation }
-import ./posterior { Solution }
-import ./prior { Prior }
+import ../equation { Equation }
+import ../vector
+import ../exact/elimination { Source }
+import ../exact/posterior { Solution }
+import ../prior/prior { Prior }
 import ./reading { Reading }
 import ./row { Row, weighted_sum }
-import ./vector
 
 // The fit loses digits with the square of the largest entry. A lower limit takes more exchanges.
 const entry_limit = 8.0

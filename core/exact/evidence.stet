@@ -1,8 +1,8 @@
 // Everything that a model has been told.
-import ./equation { Equation }
+import ../equation { Equation }
+import ../variable { Variable, means_of }
+import ../prior/prior { Prior }
 import ./posterior { Slack, Solution, Unsolved }
-import ./prior { Prior }
-import ./variable { Variable, means_of }
 
 // One piece of evidence. A variable is given by its position.
 pub type Fact = observed(Int, F64) | total(Equation)

@@ -2,15 +2,15 @@
 // change, and nothing flows back, so a reading has no say in the exact evidence and leaves no
 // trace.
 import math
-import ./evidence { Evidence }
+import ../variable { Variable, means_of }
+import ../vector
+import ../exact/evidence { Evidence }
+import ../exact/posterior { Solution }
+import ../prior/prior { Prior }
 import ./fit { Fit }
 import ./mending { mend_loadings, mend_means }
-import ./posterior { Solution }
-import ./prior { Prior }
 import ./reading { Reading }
 import ./tableau { Tableau }
-import ./variable { Variable, means_of }
-import ./vector
 
 // The first pass finds the means, and the others take out its rounding error.
 const pass_count = 3

@@ -1,8 +1,8 @@
 // Checks a caller's covariance, and either factors it or says what's wrong with it.
 import big { Integer }
+import ../refusal { Combination, Refusal }
+import ../vector
 import ./cholesky { Factor }
-import ./refusal { Combination, Refusal }
-import ./vector
 
 pub fn checked_factor(names: [Text], covariance: [List<F64>]) -> Factor fails Refusal {
   claim if fails :impossible(combination) { shows_flaw(combination, names, covariance) }

@@ -1,6 +1,6 @@
 // Cholesky factoring with diagonal pivoting, for a covariance that may be singular or impossible.
 // It works on correlations, so that no decision depends on a variable's units.
-import ./vector
+import ../vector
 
 // A correlation, or a share of a variance, that's this close to zero is taken for rounding error.
 // It's some thousands of roundings, since a covariance is usually a sum over many rows of data.
