@@ -71,7 +71,7 @@ pub type Model {
   // An observation or a total is never changed or forgotten.
   claim every method { @evidence.has_observations_of((old self).evidence) }
   claim every method { @evidence.has_totals_of((old self).evidence) }
-  // No total's tolerance is widened, except by its own figures.
+  // No total's tolerance is widened, except by its own terms.
   claim every method {
     @evidence.keeps_tolerances_of(
       (old self).evidence,

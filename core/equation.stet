@@ -7,9 +7,9 @@ import ./vector
 // How far an equation may miss, as a share of the size of its terms.
 pub const tolerance = 1e-12
 
-// A figure, such as a mean or an observed value, adds only this share of itself to a size. So it
-// allows a miss of 1e-14, where adding up 60 figures in floats can be off by 6.6e-15.
-const figure_share = 1e-2
+// A mean or an observed value adds only this share of its magnitude to a size. So it allows a miss
+// of 1e-14, where adding up 60 numbers in floats can be off by 6.6e-15.
+const magnitude_share = 1e-2
 
 // A total pins its vaguest variable to the others, so that variable's starting spread counts for at
 // most this many times the next largest. A correlated variable counts in full, since it has the
@@ -88,16 +88,16 @@ pub fn Equation.shortfall(self, means: [F64]) -> F64 {
 // Returns the size of the numbers that went into the sum, which sets the scale of its rounding.
 pub fn Equation.size(self, prior: Prior, means: [F64]) -> F64 {
   spread_limit = if @is_exact { F64.infinity() } else { vagueness_limit * @second_spread(prior) }
-  var size = figure_share * @known_size
+  var size = magnitude_share * @known_size
   for i, weight in @weights {
-    figure = weight.abs() * max(means[i].abs(), prior.means[i].abs())
+    magnitude = weight.abs() * max(means[i].abs(), prior.means[i].abs())
     var spread = weight.abs() * prior.spreads[i]
     if prior.is_uncorrelated[i] { spread = min(spread, spread_limit) }
-    size += max(figure_share * figure, spread)
+    size += max(magnitude_share * magnitude, spread)
   }
 
   // Means that don't meet it yet will have to be as large as its value.
-  max(max(size, figure_share * @value.abs()), @least_size)
+  max(max(size, magnitude_share * @value.abs()), @least_size)
 }
 
 // Returns the second largest of its terms' starting spreads, or 0 if there's no second term.
@@ -113,14 +113,14 @@ fn Equation.second_spread(self, prior: Prior) -> F64 {
 }
 
 // Returns the sum of its terms in these means, ignoring signs, or its value if that's larger.
-pub fn Equation.figures(self, means: [F64]) -> F64 {
+pub fn Equation.magnitude(self, means: [F64]) -> F64 {
   terms = math.sum_of_pairs(@weights, means, (weight, mean) => (weight * mean).abs())
   max(@known_size + terms, @value.abs())
 }
 
 // Returns how far it could miss just because its value and these means are rounded to floats.
 pub fn Equation.rounding(self, means: [F64]) -> F64 {
-  if @is_exact { 0.0 } else { F64.epsilon() * @figures(means) }
+  if @is_exact { 0.0 } else { F64.epsilon() * @magnitude(means) }
 }
 
 // Returns false if a term overflows, or if its spread underflows and would pass for a constant's.
@@ -138,11 +138,11 @@ pub fn Equation.is_in_range(self, prior: Prior, means: [F64]) -> Bool {
   true
 }
 
-// Its allowance is over a hundredth of its figures, and of some term's spread. So the rounding of
+// Its allowance is over a hundredth of its magnitude, and of some term's spread. So the rounding of
 // its vague variables would bury that term.
 pub fn Equation.is_swamped(self, prior: Prior) -> Bool {
   least = 100.0 * @allowance(prior, prior.means)
-  if @figures(prior.means) >= least { return false }
+  if @magnitude(prior.means) >= least { return false }
   for i, weight in @weights {
     if 0.0 < weight.abs() * prior.spreads[i] < least { return true }
   }

@@ -11,19 +11,19 @@ import ../equation { Equation, tolerance, usable_share }
 import ../vector
 import ../prior/prior { Prior }
 
-// A generous bound on the rounding error in a row, as a share of the spreads that went into it.
+// A generous bound on the rounding error in an exposure, as a share of the spreads in it.
 pub const rounding_share = 1e-13
 
 // A doubt is about the square root of the covariance's error. That error reaches the loadings
 // divided by a pivot's spread, which is at least 1e-6, so one rounding gives this share of a doubt.
 const doubt_share_in_loadings = 1e-2
 
-// A variable's row is found from the rest of its total if that leaves this many times less
+// A variable's exposure is found from the rest of its total if that leaves this many times less
 // rounding.
 const pinning_gain = 1e6
 
-// How a variable, or a weighted sum of variables, varies.
-pub data Row {
+// How a variable, or a weighted sum of variables, moves with each shock and each doubt.
+pub data Exposure {
   loadings: List<F64>,
   doubts: List<F64>,  // An item for each dependent variable.
   rounding: F64,      // The spread that rounding error alone could have given it.
@@ -43,41 +43,42 @@ pub data Step {
   drags: List<F64>,  // An item for each earlier step.
 }
 
-// There's a row for each variable. An equation that follows from the others has no step.
-pub data Elimination { rows: List<Row>, steps: List<Step> }
+// There's an exposure for each variable. An equation that follows from the others has no step.
+pub data Elimination { exposures: List<Exposure>, steps: List<Step> }
 
-// An equation that has no step yet. Its row and its shortfall are what the steps so far leave.
-type Pending { equation: Equation, row: Row, shortfall: F64, size: F64, rounding: F64 }
+// An equation that has no step yet, with the exposure and shortfall that the steps so far leave it.
+type Pending { equation: Equation, exposure: Exposure, shortfall: F64, size: F64, rounding: F64 }
 
 // What's still free in a total may be too small to show in its value, which is a rounded sum. If
 // the total holds anyway, meeting it exactly would move variables for the sake of that rounding.
 fn Pending.is_lost_in_rounding(self) -> Bool {
-  @shortfall.abs() <= usable_share * tolerance * @size and @row.spread() + @row.doubt() <= @rounding
+  @shortfall.abs() <= usable_share * tolerance * @size
+    and @exposure.spread() + @exposure.doubt() <= @rounding
 }
 
 // At most `freedom` equations are met with the variables' freedom.
 pub fn eliminate(prior: Prior, equations: [Equation], freedom: Size) -> Elimination {
-  var rows = starting_rows(prior), steps = List<Step>(), freedom_left = freedom
+  var exposures = starting_exposures(prior), steps = List<Step>(), freedom_left = freedom
   var pending = equations.map(equation => Pending {
     equation,
-    row: weighted_sum(prior, rows, equation.weights),
+    exposure: exposure_of_sum(prior, exposures, equation.weights),
     shortfall: equation.shortfall(prior.means),
     size: equation.size(prior, prior.means),
     rounding: equation.rounding(prior.means),
   })
 
-  var offsets = List<Row?>()  // For each step that used a doubt, how that doubt now varies.
+  var offsets = List<Exposure?>()  // For each step that used a doubt, how that doubt now varies.
   while next_pivot(pending, freedom_left) is some((at, source)) {
     decreases pending.size
 
-    Pending { equation, row: whole, shortfall, .. } = pending.remove(at)
+    Pending { equation, exposure: whole, shortfall, .. } = pending.remove(at)
     unit = unit_for(vector.length(whole.part(source)))
     pivot = whole.divided_by(unit)
     regression = vector.reciprocal(pivot.part(source))
     var gains = List<F64>()
-    for edit row in rows { gains.push(row.take_out(pivot, source, regression)) }
+    for edit exposure in exposures { gains.push(exposure.take_out(pivot, source, regression)) }
     for edit other in pending {
-      gain = other.row.take_out(pivot, source, regression)
+      gain = other.exposure.take_out(pivot, source, regression)
       other.shortfall -= gain * (shortfall / unit)
     }
 
@@ -89,94 +90,100 @@ pub fn eliminate(prior: Prior, equations: [Equation], freedom: Size) -> Eliminat
     steps.push(Step { equation, source, unit, gains, drags })
     offsets.push(if source is :doubt(_) { whole.offset() } else { none })
     if source is :freedom { freedom_left -= 1 }
-    pin_vague_rows(prior, steps, edit rows, edit pending)
+    pin_vague_exposures(prior, steps, edit exposures, edit pending)
   }
 
-  Elimination { rows, steps }
+  Elimination { exposures, steps }
 }
 
-// A step cancels nearly all of a vague variable's row, and the rounding that's left can bury the
-// spread that it should have. But from then on it just offsets the rest of that total, so its row
-// is found from theirs. The other totals that it's in may then pin a variable too.
-fn pin_vague_rows(prior: Prior, steps: [Step], edit rows: [Row], edit pending: [Pending]) {
+// A step cancels nearly all of a vague variable's exposure, and the rounding that's left can bury
+// the spread that it should have. But from then on it just offsets the rest of that total, so its
+// exposure is found from theirs. The other totals that it's in may then pin a variable too.
+fn pin_vague_exposures(
+  prior: Prior,
+  steps: [Step],
+  edit exposures: [Exposure],
+  edit pending: [Pending],
+) {
   var unchecked: List<Int> = [steps.size - 1]
   for _ in 0..steps.size {
     for at in replace(edit unchecked, []) {
-      (variable, row) = pinned_row(prior, rows, steps[at].equation) else continue
-      rows[variable] = row
+      (variable, exposure) = pinned_exposure(prior, exposures, steps[at].equation) else continue
+      exposures[variable] = exposure
       for i, step in steps {
         if i != at and step.equation.weights[variable] != 0.0 { unchecked.push_unique(i) }
       }
 
       for edit other in pending {
         if other.equation.weights[variable] == 0.0 { continue }
-        fresh = weighted_sum(prior, rows, other.equation.weights)
-        if fresh.rounding < other.row.rounding { other.row = fresh }
+        fresh = exposure_of_sum(prior, exposures, other.equation.weights)
+        if fresh.rounding < other.exposure.rounding { other.exposure = fresh }
       }
     }
   }
 }
 
-// If one variable has nearly all the rounding in a total, returns it and a more accurate row for
-// it.
-fn pinned_row(prior: Prior, rows: [Row], total: Equation) -> (Int, Row)? {
+// If one variable has nearly all the rounding in a total, returns it and a more accurate exposure
+// for it.
+fn pinned_exposure(prior: Prior, exposures: [Exposure], total: Equation) -> (Int, Exposure)? {
   if total.is_exact { return none }
-  var errors = List.filled_by(rows.size, i => total.weights[i].abs() * rows[i].rounding)
+  var errors = List.filled_by(exposures.size, i => total.weights[i].abs() * exposures[i].rounding)
   vaguest = try errors.find_max_by(error => error)
   its_error = replace(edit errors[vaguest], 0.0)
   if its_error <= pinning_gain * vector.largest_magnitude(errors) { return none }
 
   var weights = copy total.weights
   its_weight = replace(edit weights[vaguest], 0.0)
-  var rest = weighted_sum(prior, rows, weights)
+  var rest = exposure_of_sum(prior, exposures, weights)
 
   // A spread that's too faint to show in the total still isn't freedom.
   rest.rounding = max(rest.rounding, total.rounding(prior.means))
-  row = rest.divided_by(-its_weight)
-  if row.rounding < rows[vaguest].rounding { (vaguest, row) } else { none }
+  exposure = rest.divided_by(-its_weight)
+  if exposure.rounding < exposures[vaguest].rounding { (vaguest, exposure) } else { none }
 }
 
-// A huge pivot is scaled down, or else a tiny row's gain could underflow and the row would ignore
-// it. A power of two adds no rounding.
+// A huge pivot is scaled down, or else a tiny variable's gain could underflow, and it wouldn't
+// move. A power of two adds no rounding.
 fn unit_for(spread: F64) -> F64 {
   (_, exponent) = spread.frexp()
   F64(1).ldexp(max(exponent - 1, 0))
 }
 
-fn starting_rows(prior: Prior) -> List<Row> {
-  List.filled_by(prior.spreads.size, i => Row {
+fn starting_exposures(prior: Prior) -> List<Exposure> {
+  List.filled_by(prior.spreads.size, i => Exposure {
     loadings: prior.factor.loadings[i],
     doubts: prior.doubts(i),
     rounding: rounding_share * prior.spreads[i],
   })
 }
 
-fn weighted_sum(prior: Prior, rows: [Row], weights: [F64]) -> Row {
-  var sum = Row {
+fn exposure_of_sum(prior: Prior, exposures: [Exposure], weights: [F64]) -> Exposure {
+  var sum = Exposure {
     loadings: List.filled(prior.factor.rank(), 0.0),
     doubts: List.filled(prior.factor.dependent.size, 0.0),
     rounding: 0.0,
   }
 
-  for i, weight in weights { sum.add_scaled(weight, rows[i]) }
+  for i, weight in weights { sum.add_scaled(weight, exposures[i]) }
   sum
 }
 
 fn next_pivot(pending: [Pending], freedom_left: Size) -> (Int, Source)? {
-  if freedom_left > 0 and clearest(pending, row => (row.spread(), row.error())) is some(at) {
+  if freedom_left > 0
+      and clearest(pending, exposure => (exposure.spread(), exposure.error())) is some(at) {
     return (at, :freedom)
   }
 
-  at = try clearest(pending, row => (row.doubt(), row.rounding))
-  (at, :doubt(pending[at].row.doubt()))
+  at = try clearest(pending, exposure => (exposure.doubt(), exposure.rounding))
+  (at, :doubt(pending[at].exposure.doubt()))
 }
 
 // Of the equations whose signal is above their error, picks the one with the most for its size.
 // That leaves the least accurate ones to be implied by the rest, whatever order they came in.
-fn clearest(pending: [Pending], signal_and_error: fn(Row) -> (F64, F64)) -> Int? {
+fn clearest(pending: [Pending], signal_and_error: fn(Exposure) -> (F64, F64)) -> Int? {
   var best: Int? = none, best_clarity = 0.0
   for at, candidate in pending {
-    (signal, error) = signal_and_error(candidate.row)
+    (signal, error) = signal_and_error(candidate.exposure)
     if signal <= error or candidate.is_lost_in_rounding() { continue }
     clarity = signal / candidate.size
     if best is none or clarity > best_clarity { (best, best_clarity) = (at, clarity) }
@@ -185,45 +192,49 @@ fn clearest(pending: [Pending], signal_and_error: fn(Row) -> (F64, F64)) -> Int?
   best
 }
 
-pub fn Row.spread(self) -> F64 { vector.length(@loadings) }
+pub fn Exposure.spread(self) -> F64 { vector.length(@loadings) }
 
-fn Row.doubt(self) -> F64 { vector.length(@doubts) }
+fn Exposure.doubt(self) -> F64 { vector.length(@doubts) }
 
 // Returns the largest spread that can't be told from none.
-pub fn Row.error(self) -> F64 { @doubt() + @rounding }
+pub fn Exposure.error(self) -> F64 { @doubt() + @rounding }
 
 // Returns the largest spread that the loadings could have if they should all be zero. A doubt can
 // hide more freedom, but it can't explain away what the loadings show.
-pub fn Row.loading_error(self) -> F64 { doubt_share_in_loadings * @doubt() + @rounding }
+pub fn Exposure.loading_error(self) -> F64 { doubt_share_in_loadings * @doubt() + @rounding }
 
-fn Row.part(self, source: Source) -> [F64] {
+fn Exposure.part(self, source: Source) -> [F64] {
   match source {
     :freedom => @loadings
     :doubt(_) => @doubts
   }
 }
 
-// Returns how this row's doubt has to vary, to cancel its loadings and keep it still.
-fn Row.offset(self) -> Row {
-  Row { loadings: @loadings.map(loading => -loading), doubts: @doubts.map(_ => 0.0), rounding: 0.0 }
+// Returns how this exposure's doubt has to vary, to cancel its loadings and keep it still.
+fn Exposure.offset(self) -> Exposure {
+  Exposure {
+    loadings: @loadings.map(loading => -loading),
+    doubts: @doubts.map(_ => 0.0),
+    rounding: 0.0,
+  }
 }
 
-fn Row.divided_by(self, unit: F64) -> Row {
-  Row {
+fn Exposure.divided_by(self, unit: F64) -> Exposure {
+  Exposure {
     loadings: @loadings.map(loading => loading / unit),
     doubts: @doubts.map(doubt => doubt / unit),
     rounding: @rounding / unit.abs(),
   }
 }
 
-// Subtracts the multiple of the pivot that best explains this row, and returns that multiple.
-fn Row.take_out(edit self, pivot: Row, source: Source, regression: [F64]) -> F64 {
+// Subtracts the multiple of the pivot that best explains this exposure, and returns that multiple.
+fn Exposure.take_out(edit self, pivot: Exposure, source: Source, regression: [F64]) -> F64 {
   gain = math.dot(@part(source), regression)
   @add_scaled(-gain, pivot)
   gain
 }
 
-fn Row.add_scaled(edit self, scale: F64, other: Row) {
+fn Exposure.add_scaled(edit self, scale: F64, other: Exposure) {
   if scale == 0.0 { return }
   vector.add_scaled(edit @loadings, scale, other.loadings)
   vector.add_scaled(edit @doubts, scale, other.doubts)

@@ -4,7 +4,7 @@ import ../equation { Equation }
 import ../variable { Variable, means_of }
 import ../vector
 import ../prior/prior { Prior }
-import ./elimination { Elimination, Row, Source, Step, eliminate }
+import ./elimination { Elimination, Exposure, Source, Step, eliminate }
 
 pub type Unsolved = inconsistent | beyond_precision
 
@@ -38,18 +38,18 @@ pub fn condition(prior: Prior, equations: [Equation], slack: Slack) -> Solution 
 
   if equations.any(equation => not equation.agrees(prior, means)) { fail :inconsistent }
 
-  (settled, steps) = settle(prior, equations, found, means)
-  prove identical(means_of(settled), means)
-  if not has_finite_spreads(settled) { fail :beyond_precision }
-  if keeps_spreads(found, settled) and are_steady(equations, prior, settled) {
-    return Solution { variables: settled, steps }
+  (held, steps) = hold_determined(prior, equations, found, means)
+  prove identical(means_of(held), means)
+  if not has_finite_spreads(held) { fail :beyond_precision }
+  if keeps_spreads(found, held) and are_steady(equations, prior, held) {
+    return Solution { variables: held, steps }
   }
 
-  unsettled = leave_free(prior, found, means)
-  prove identical(means_of(unsettled), means)
-  if not has_finite_spreads(unsettled) { fail :beyond_precision }
-  if not are_steady(equations, prior, unsettled) { fail :beyond_precision }
-  Solution { variables: unsettled, steps: found.steps }
+  left_free = leave_free(prior, found, means)
+  prove identical(means_of(left_free), means)
+  if not has_finite_spreads(left_free) { fail :beyond_precision }
+  if not are_steady(equations, prior, left_free) { fail :beyond_precision }
+  Solution { variables: left_free, steps: found.steps }
 }
 
 fn has_finite_spreads(variables: [Variable]) -> Bool {
@@ -96,10 +96,10 @@ fn allowed_move(source: Source, wanted: F64, so_far: F64, limit: F64) -> F64 {
   }
 }
 
-// Decides which variables are determined. Such a variable's row still has some error in it, which
-// the other rows in its totals offset. Dropping just that row would break those totals, so the rows
-// are found again with the variable held still, which mustn't use up any more freedom.
-fn settle(
+// Decides which variables are determined. Such a variable's exposure still has some error in it,
+// which the other terms in its totals offset. Dropping just that exposure would break those totals,
+// so they're all found again with the variable held still, which mustn't use up any more freedom.
+fn hold_determined(
   prior: Prior,
   equations: [Equation],
   found: Elimination,
@@ -110,7 +110,7 @@ fn settle(
   loop {
     decreases free.size
 
-    still_free = free.filter(i => not is_determined(latest.rows[i], prior.resolution(i)))
+    still_free = free.filter(i => not is_determined(latest.exposures[i], prior.resolution(i)))
     if still_free.size == free.size { break }
     for i in free {
       if not still_free.has(i) { extended.push(Equation.fixing(means.size, i, means[i])) }
@@ -122,21 +122,23 @@ fn settle(
 
   variables = List.filled_by(means.size, i => Variable {
     mean: means[i],
-    loadings: if free.has(i) { latest.rows[i].loadings } else { none },
+    loadings: if free.has(i) { latest.exposures[i].loadings } else { none },
   })
 
   (variables, take latest.steps)
 }
 
-// Faint evidence magnifies a row's error, so the error alone could freeze a variable that's free.
-fn is_determined(row: Row, resolution: F64) -> Bool {
-  row.spread() <= min(row.loading_error(), resolution)
+// Faint evidence magnifies an exposure's error, so that alone could freeze a variable that's free.
+fn is_determined(exposure: Exposure, resolution: F64) -> Bool {
+  exposure.spread() <= min(exposure.loading_error(), resolution)
 }
 
-// Settling should only take out error, and not change a spread by much more than that.
-fn keeps_spreads(found: Elimination, settled: [Variable]) -> Bool {
-  for i, row in found.rows {
-    if (settled[i].spread() - row.spread()).abs() > doubt_limit * row.error() { return false }
+// Holding some still should only take out error, and not change a spread by much more.
+fn keeps_spreads(found: Elimination, held: [Variable]) -> Bool {
+  for i, exposure in found.exposures {
+    if (held[i].spread() - exposure.spread()).abs() > doubt_limit * exposure.error() {
+      return false
+    }
   }
 
   true
@@ -146,8 +148,9 @@ fn keeps_spreads(found: Elimination, settled: [Variable]) -> Bool {
 // still does harm. So this only calls a variable determined if it's too steady to affect a total.
 fn leave_free(prior: Prior, found: Elimination, means: [F64]) -> List<Variable> {
   List.filled_by(means.size, i => {
-    row = found.rows[i]
-    is_free = row.spread() > min(row.rounding, elimination.rounding_share * prior.spreads[i])
-    Variable { mean: means[i], loadings: if is_free { row.loadings } else { none } }
+    exposure = found.exposures[i]
+    is_free =
+      exposure.spread() > min(exposure.rounding, elimination.rounding_share * prior.spreads[i])
+    Variable { mean: means[i], loadings: if is_free { exposure.loadings } else { none } }
   })
 }

@@ -45,7 +45,7 @@ pub fn factor(covariance: [List<F64>]) -> Factor fails Indefinite {
     if remainders[largest].variance() <= negligible_share { break }
 
     pivot = remainders.remove(largest)
-    column = eliminate(pivot, edit remainders)
+    column = take_out_pivot(pivot, edit remainders)
     for i in 0..loadings.size { loadings[i].push(column[i] * spreads[i]) }
   }
 
@@ -112,7 +112,7 @@ fn check_remainders(remainders: [Remainder]) fails Indefinite {
 }
 
 // Takes what the pivot explains out of the others, and returns the standardized factor's column.
-fn eliminate(pivot: Remainder, edit others: [Remainder]) -> List<F64> {
+fn take_out_pivot(pivot: Remainder, edit others: [Remainder]) -> List<F64> {
   spread = pivot.variance().sqrt()
   var column = vector.along_axis(pivot.weights.size, pivot.variable, spread)
   for edit other in others {

@@ -1,4 +1,4 @@
-// A figure with a margin of error.
+// A measured value with a margin of error.
 import ../equation { Equation }
 import ../variable { Variable, means_of }
 import ../prior/prior { Prior }
@@ -7,8 +7,8 @@ import ../prior/prior { Prior }
 // of its spread. That's a ten-thousandth of a margin that's this share of it.
 const least_share_of_spread = 1e-9
 
-// Below this share of the figures, the means' rounding would soon show in a surprise.
-const least_share_of_figures = 1e-20
+// Below this share of its magnitude, the means' rounding would soon show in a surprise.
+const least_share_of_magnitude = 1e-20
 
 // This leaves room in a float for sums of entries, and for their errors.
 const range_limit = 1e295
@@ -26,11 +26,11 @@ pub fn Reading.is_too_fine(self, prior: Prior, exact: [Variable]) -> Bool {
   free = List
     .filled_by(exact.size, i => i)
     .filter(i => @equation.weights[i] != 0.0 and not exact[i].is_determined())
-  is_lost_in_figures = @margin < least_share_of_figures * @equation.figures(means_of(exact))
+  is_lost_in_magnitude = @margin < least_share_of_magnitude * @equation.magnitude(means_of(exact))
   free.any(i => {
     spread = @equation.weights[i].abs() * prior.spreads[i]
     can_hide_others = free.size > 1 and not prior.is_uncorrelated[i]
-    @margin < least_share_of_spread * spread and (can_hide_others or is_lost_in_figures)
+    @margin < least_share_of_spread * spread and (can_hide_others or is_lost_in_magnitude)
   })
 }
 
