@@ -80,7 +80,9 @@ pub type Model {
       @exact.variables,
     )
   }
-  claim every method { identical(@prior, (old self).prior) }
+  claim every method {
+    @names == (old self).names and identical(@prior, (old self).prior)
+  }
 
 // The means, and the covariance's rows and columns, are in the order of the names. The covariance
 // may be singular, as it is when one variable is the sum of others.
@@ -409,8 +411,8 @@ pub spec fn Model.observation(self, name: Str) -> F64? {
 
 // This total is part of the evidence.
 pub spec fn Model.has_total(self, terms: [(Text, F64)], total: F64) -> Bool {
-  any equation in @evidence.totals {
-    equation.value == total and are_weights_of(equation.weights, terms, @names)
+  any kept in @evidence.totals {
+    kept.equation.value == total and are_weights_of(kept.equation.weights, terms, @names)
   }
 }
 
@@ -460,7 +462,8 @@ spec fn Model.has_totals_in(self, row: [F64], decimals: Int) -> Bool {
   checked = Decimals.of(decimals) else return false
   grid = Grid.new(checked)
   every at, total in @evidence.totals {
-    Target.new(total, @targets(grid)[at].allowance, grid, @current.variables).is_met_by(row)
+    Target.new(total.equation, @targets(grid)[at].tolerance, grid, @current.variables)
+      .is_met_by(row)
   }
 }
 
@@ -519,8 +522,6 @@ fn Model.weights_of(self, terms: [(Text, F64)]) -> List<F64> fails Refusal {
 }
 
 fn Model.learn(edit self, fact: Fact) fails Unsolved {
-  proved require if fact is :total(total) { total.is_as_stated() }
-
   if @evidence.has(fact) { return }
   (evidence, exact) = @evidence.learn(fact, @prior, @exact.variables)
   @current = weigh(@prior, evidence, exact, @readings) else fail :beyond_precision

@@ -132,6 +132,13 @@ fn outcome_of(edit model: Model, statement: Statement) -> Outcome {
 }
 
 fn tell(edit model: Model, statement: Statement) {
+  claim model.names == (old model).names
+  claim every name: Text {
+    if (old model).observation(name) is some(value) {
+      identical(model.observation(name), some(value))
+    }
+  }
+
   match statement {
     :value(name, value) => model.observe(name, value)
     :total(names, total) => model.observe_total(names, total)

@@ -1,15 +1,15 @@
-// Takes the freedom that some equations use up out of the variables' loadings. This is modified
+// Takes the freedom that some constraints use up out of the variables' loadings. This is modified
 // Gram-Schmidt with pivoting. It never forms a covariance, so no variance can round to below zero.
 //
 // The factoring takes a variable to be a combination of others once the variance that it has left
 // is negligible. So it may really have a small shock of its own, which is called its doubt. Doubts
 // are never drawn, but they're followed like loadings. A sum whose spread is within its doubt may
 // well be constant, and conditioning on it would take away real freedom for the sake of rounding
-// error. Its equation is met by moving the doubtful variables instead.
+// error. Its constraint is met by moving the doubtful variables instead.
 import math
-import ../equation { Equation, tolerance, usable_share }
 import ../vector
 import ../prior/prior { Prior }
+import ./tolerance { Constraint, usable_tolerance }
 
 // A generous bound on the rounding error in an exposure, as a share of the spreads in it.
 pub const rounding_share = 1e-13
@@ -29,49 +29,56 @@ pub data Exposure {
   rounding: F64,      // The spread that rounding error alone could have given it.
 }
 
-// An equation is met with the variables' freedom, or else with a doubt of the given spread.
+// A constraint is met with the variables' freedom, or else with a doubt of the given spread.
 pub type Source = freedom | doubt(F64)
 
-// One equation's effect. Each variable's mean moves by its gain times the equation's shortfall. An
-// earlier equation that was met with a doubt stays met by moving that doubt, by its drag times the
-// shortfall. Both take the shortfall as a multiple of `unit`.
+// One constraint's effect. Each variable's mean moves by its gain times the constraint's shortfall.
+// An earlier constraint that was met with a doubt stays met by moving that doubt, by its drag times
+// the shortfall. Both take the shortfall as a multiple of `unit`.
 pub data Step {
-  equation: Equation,
+  constraint: Constraint,
   source: Source,
   unit: F64,
   gains: List<F64>,
   drags: List<F64>,  // An item for each earlier step.
 }
 
-// There's an exposure for each variable. An equation that follows from the others has no step.
+// There's an exposure for each variable. A constraint that follows from the others has no step.
 pub data Elimination { exposures: List<Exposure>, steps: List<Step> }
 
-// An equation that has no step yet, with the exposure and shortfall that the steps so far leave it.
-type Pending { equation: Equation, exposure: Exposure, shortfall: F64, size: F64, rounding: F64 }
+// A constraint that has no step yet, with the exposure and shortfall that the steps so far leave
+// it.
+type Pending {
+  constraint: Constraint,
+  exposure: Exposure,
+  shortfall: F64,
+  size: F64,
+  rounding: F64,
+}
 
 // What's still free in a total may be too small to show in its value, which is a rounded sum. If
 // the total holds anyway, meeting it exactly would move variables for the sake of that rounding.
 fn Pending.is_lost_in_rounding(self) -> Bool {
-  @shortfall.abs() <= usable_share * tolerance * @size
+  @shortfall.abs() <= usable_tolerance(@size)
     and @exposure.spread() + @exposure.doubt() <= @rounding
 }
 
-// At most `freedom` equations are met with the variables' freedom.
-pub fn eliminate(prior: Prior, equations: [Equation], freedom: Size) -> Elimination {
+// At most `freedom` constraints are met with the variables' freedom.
+pub fn eliminate(prior: Prior, constraints: [Constraint], freedom: Size) -> Elimination {
   var exposures = starting_exposures(prior), steps = List<Step>(), freedom_left = freedom
-  var pending = equations.map(equation => Pending {
-    equation,
-    exposure: exposure_of_sum(prior, exposures, equation.weights),
-    shortfall: equation.shortfall(prior.means),
-    size: equation.size(prior, prior.means),
-    rounding: equation.rounding(prior.means),
+  var pending = constraints.map(constraint => Pending {
+    constraint,
+    exposure: exposure_of_sum(prior, exposures, constraint.equation.weights),
+    shortfall: constraint.equation.shortfall(prior.means),
+    size: constraint.size(prior, prior.means),
+    rounding: constraint.rounding(prior.means),
   })
 
   var offsets = List<Exposure?>()  // For each step that used a doubt, how that doubt now varies.
   while next_pivot(pending, freedom_left) is some((at, source)) {
     decreases pending.size
 
-    Pending { equation, exposure: whole, shortfall, .. } = pending.remove(at)
+    Pending { constraint, exposure: whole, shortfall, .. } = pending.remove(at)
     unit = unit_for(vector.length(whole.part(source)))
     pivot = whole.divided_by(unit)
     regression = vector.reciprocal(pivot.part(source))
@@ -87,7 +94,7 @@ pub fn eliminate(prior: Prior, equations: [Equation], freedom: Size) -> Eliminat
       if edit offsets[i] is some(offset) { drags[i] = offset.take_out(pivot, source, regression) }
     }
 
-    steps.push(Step { equation, source, unit, gains, drags })
+    steps.push(Step { constraint, source, unit, gains, drags })
     offsets.push(if source is :doubt(_) { whole.offset() } else { none })
     if source is :freedom { freedom_left -= 1 }
     pin_vague_exposures(prior, steps, edit exposures, edit pending)
@@ -108,15 +115,17 @@ fn pin_vague_exposures(
   var unchecked: List<Int> = [steps.size - 1]
   for _ in 0..steps.size {
     for at in replace(edit unchecked, []) {
-      (variable, exposure) = pinned_exposure(prior, exposures, steps[at].equation) else continue
+      (variable, exposure) = pinned_exposure(prior, exposures, steps[at].constraint) else continue
       exposures[variable] = exposure
       for i, step in steps {
-        if i != at and step.equation.weights[variable] != 0.0 { unchecked.push_unique(i) }
+        if i != at and step.constraint.equation.weights[variable] != 0.0 {
+          unchecked.push_unique(i)
+        }
       }
 
       for edit other in pending {
-        if other.equation.weights[variable] == 0.0 { continue }
-        fresh = exposure_of_sum(prior, exposures, other.equation.weights)
+        if other.constraint.equation.weights[variable] == 0.0 { continue }
+        fresh = exposure_of_sum(prior, exposures, other.constraint.equation.weights)
         if fresh.rounding < other.exposure.rounding { other.exposure = fresh }
       }
     }
@@ -125,14 +134,15 @@ fn pin_vague_exposures(
 
 // If one variable has nearly all the rounding in a total, returns it and a more accurate exposure
 // for it.
-fn pinned_exposure(prior: Prior, exposures: [Exposure], total: Equation) -> (Int, Exposure)? {
-  if total.is_exact { return none }
-  var errors = List.filled_by(exposures.size, i => total.weights[i].abs() * exposures[i].rounding)
+fn pinned_exposure(prior: Prior, exposures: [Exposure], total: Constraint) -> (Int, Exposure)? {
+  if total.kind is :value { return none }
+  var errors =
+    List.filled_by(exposures.size, i => total.equation.weights[i].abs() * exposures[i].rounding)
   vaguest = try errors.find_max_by(error => error)
   its_error = replace(edit errors[vaguest], 0.0)
   if its_error <= pinning_gain * vector.largest_magnitude(errors) { return none }
 
-  var weights = copy total.weights
+  var weights = copy total.equation.weights
   its_weight = replace(edit weights[vaguest], 0.0)
   var rest = exposure_of_sum(prior, exposures, weights)
 
@@ -178,7 +188,7 @@ fn next_pivot(pending: [Pending], freedom_left: Size) -> (Int, Source)? {
   (at, :doubt(pending[at].exposure.doubt()))
 }
 
-// Of the equations whose signal is above their error, picks the one with the most for its size.
+// Of the constraints whose signal is above their error, picks the one with the most for its size.
 // That leaves the least accurate ones to be implied by the rest, whatever order they came in.
 fn clearest(pending: [Pending], signal_and_error: fn(Exposure) -> (F64, F64)) -> Int? {
   var best: Int? = none, best_clarity = 0.0

@@ -3,12 +3,13 @@ import ../equation { Equation }
 import ../variable { Variable, means_of }
 import ../prior/prior { Prior }
 import ./posterior { Slack, Solution, Unsolved }
+import ./tolerance { Constraint, Total }
 
 // One piece of evidence. A variable is given by its position.
 pub type Fact = observed(Int, F64) | total(Equation)
 
 // `observed` has an item for each variable.
-pub data Evidence { observed: List<F64?>, totals: List<Equation> = [] }
+pub data Evidence { observed: List<F64?>, totals: List<Total> = [] }
 
 pub fn Evidence.new(variable_count: Size) -> Evidence {
   Evidence { observed: List.filled(variable_count, none) }
@@ -17,8 +18,7 @@ pub fn Evidence.new(variable_count: Size) -> Evidence {
 pub fn Evidence.has(self, fact: Fact) -> Bool {
   match fact {
     :observed(variable, value) => @observed[variable] == value
-    :total(equation) =>
-      @totals.any(total => total.weights == equation.weights and total.value == equation.value)
+    :total(equation) => @totals.any(total => total.equation == equation)
   }
 }
 
@@ -30,7 +30,7 @@ fn Evidence.and_also(self, fact: Fact) -> Evidence fails Unsolved {
       some(earlier) => if earlier != value { fail :inconsistent }
       none => extended.observed[variable] = value
     }
-    :total(equation) => extended.totals.push(equation)
+    :total(equation) => extended.totals.push(Total { equation })
   }
 
   extended
@@ -40,9 +40,9 @@ fn Evidence.and_also(self, fact: Fact) -> Evidence fails Unsolved {
 pub fn Evidence.learn(self, fact: Fact, prior: Prior, before: [Variable]) -> (Evidence, Solution)
     fails Unsolved {
   // A total of 0 is let through, since it looks just the same with a faint weight.
-  if fact is :total(total)
-      and total.value != 0.0
-      and total.substituting(@observed).is_swamped(prior) {
+  if fact is :total(equation)
+      and equation.value != 0.0
+      and Total { equation }.given(@observed).is_swamped(prior) {
     fail :beyond_precision
   }
 
@@ -73,22 +73,24 @@ fn Evidence.carry_on(self, fact: Fact, prior: Prior, before: [Variable]) -> (Evi
 
   var extended = @and_also(fact)
   for at, total in @totals {
-    left = total.substituting(extended.observed)
-    if left.agrees(prior, new_means) { continue }
-    size = min(total.substituting(@observed).size(prior, means), left.size_for_miss(new_means))
+    left = total.given(extended.observed)
+    if left.is_met_with_room(prior, new_means) { continue }
+    size = min(total.given(@observed).size(prior, means), left.size_for_miss(new_means))
     if size > total.least_size { extended.totals[at].least_size = size }
   }
 
   // Only a free fact may take a total into the room that's kept for rounding. Any other could be
   // chosen to use that room up.
   for total in extended.totals {
-    left = total.substituting(extended.observed)
-    if not (left.holds(prior, new_means) and left.is_steady(prior, solution.variables)) {
+    left = total.given(extended.observed)
+    if not (left.is_met(prior, new_means) and left.is_steady(prior, solution.variables)) {
       fail :inconsistent
     }
 
-    is_worse = total.shortfall(new_means).abs() > total.shortfall(means).abs()
-    if is_worse and not is_free and not left.agrees(prior, new_means) { fail :inconsistent }
+    is_worse = total.equation.shortfall(new_means).abs() > total.equation.shortfall(means).abs()
+    if is_worse and not is_free and not left.is_met_with_room(prior, new_means) {
+      fail :inconsistent
+    }
   }
 
   (extended, solution)
@@ -98,7 +100,7 @@ fn Evidence.carry_on(self, fact: Fact, prior: Prior, before: [Variable]) -> (Evi
 fn Evidence.leaves_free(self, fact: Fact, prior: Prior, variables: [Variable]) -> Bool {
   match fact {
     :observed(variable, _) => not variables[variable].is_determined()
-    :total(equation) => not equation.substituting(@observed).is_steady(prior, variables)
+    :total(equation) => not Total { equation }.given(@observed).is_steady(prior, variables)
   }
 }
 
@@ -110,11 +112,11 @@ fn Evidence.apply(self, prior: Prior, slack: Slack) -> Solution fails Unsolved {
     @is_kept_by(result.variables) and @has_totals_met_by(result.variables, prior)
   }
 
-  var solution = posterior.condition(prior, @equations(), slack)
+  var solution = posterior.condition(prior, @constraints(), slack)
   spec solved = solution.variables
 
   // The totals are met here, and the loop below only touches variables that have no weight in them.
-  prove every total in @totals { total.substituting(@observed).is_met_by(prior, solved) }
+  prove every total in @totals { total.given(@observed).is_met_and_steady(prior, solved) }
   for at, observed in @observed {
     if observed is some(value) {
       solution.variables[at] = Variable { mean: value, loadings: none }
@@ -124,28 +126,37 @@ fn Evidence.apply(self, prior: Prior, slack: Slack) -> Solution fails Unsolved {
   solution
 }
 
-fn Evidence.equations(self) -> List<Equation> {
-  var equations = List<Equation>()
+fn Evidence.constraints(self) -> List<Constraint> {
+  var values = List<Constraint>()
   for at, observed in @observed {
-    if observed is some(value) { equations.push(Equation.fixing(@observed.size, at, value)) }
+    if observed is some(value) { values.push(Constraint.fixing(@observed.size, at, value)) }
   }
 
-  equations + @totals.map(total => total.substituting(@observed))
+  values + @total_constraints()
 }
 
-// Each total is still met once readings have moved the variables from `exact`. If they shrink its
+// Returns what each total asks of the variables that aren't observed.
+pub fn Evidence.total_constraints(self) -> List<Constraint> {
+  @totals.map(total => total.given(@observed))
+}
+
+// The same, for variables that readings have moved from `exact`. If they shrink a total's
 // tolerance, it keeps the one that it had, which a slight miss may need.
+pub fn Evidence.totals_under_readings(self, prior: Prior, exact: [Variable]) -> List<Constraint> {
+  exact_means = means_of(exact)
+  @totals.map(total => total.given(@observed).keeping_tolerance(prior, exact_means))
+}
+
+// Each total is still met once readings have moved the variables from `exact`.
 pub fn Evidence.has_totals_left_by(
   self,
   moved: [Variable],
   exact: [Variable],
   prior: Prior,
 ) -> Bool {
-  exact_means = means_of(exact)
-  @totals.all(total => {
-    kept = total.substituting(@observed).keeping_size(prior, exact_means)
-    kept.holds(prior, means_of(moved)) and kept.is_steady(prior, moved)
-  })
+  means = means_of(moved)
+  totals = @totals_under_readings(prior, exact)
+  totals.all(total => total.is_met(prior, means) and total.is_steady(prior, moved))
 }
 
 // Each observed variable has exactly its observed value, and no freedom.
@@ -166,7 +177,7 @@ pub spec fn Evidence.has_observations_of(self, earlier: Evidence) -> Bool {
 // Each earlier total is still there, and nothing in it has changed but perhaps its least size.
 pub spec fn Evidence.has_totals_of(self, earlier: Evidence) -> Bool {
   @totals.size >= earlier.totals.size and every at, total in earlier.totals {
-    identical(@totals[at], Equation { ..total, least_size: @totals[at].least_size })
+    identical(@totals[at], Total { ..total, least_size: @totals[at].least_size })
   }
 }
 
@@ -181,24 +192,24 @@ pub spec fn Evidence.keeps_tolerances_of(
 ) -> Bool {
   every at, kept in @totals {
     if earlier.totals.get(at) is some(total) {
-      had = total.substituting(earlier.observed).size(prior, means_of(before))
-      miss = total.substituting(@observed).shortfall(means_of(after)).abs()
+      had = total.given(earlier.observed).size(prior, means_of(before))
+      miss = total.given(@observed).equation.shortfall(means_of(after)).abs()
       identical(kept.least_size, total.least_size)
         or (kept.least_size <= had and kept.least_size <= miss / 0.9e-12)
     } else {
-      kept.is_as_stated()
+      identical(kept.least_size, 0.0)
     }
   }
 }
 
 // Each total is met by the observed values and the other variables. An observed variable has no
-// weight once it's substituted, so it doesn't matter what `solved` has for it.
+// weight in a total's constraint, so it doesn't matter what `solved` has for it.
 pub spec fn Evidence.has_totals_met_by(self, variables: [Variable], prior: Prior) -> Bool {
   any solved: List<Variable> {
     solved.size == variables.size
       and (every at, variable in variables {
         @observed.get(at) is some(some(_)) or identical(solved[at], variable)
       })
-      and every total in @totals { total.substituting(@observed).is_met_by(prior, solved) }
+      and every total in @totals { total.given(@observed).is_met_and_steady(prior, solved) }
   }
 }

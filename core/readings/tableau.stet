@@ -1,6 +1,6 @@
 // The variables in terms of the freedom that the exact evidence leaves. Each column starts as one
-// of the prior's shocks, or as a doubt. Gaussian elimination then puts each equation in a column's
-// place. Unlike a projection, that leaves no rounding in the directions that are used up.
+// of the prior's shocks, or as a doubt. Gaussian elimination then puts each constraint in a
+// column's place. Unlike a projection, that leaves no rounding in the directions that are used up.
 //
 // A reading's sum, in margins, takes a shock's place too if it says more than that shock's prior
 // does. So every column that's left has a spread of about 1, and no reading has a large entry.
@@ -8,10 +8,10 @@
 // Along a chain of sums, the entries of the rows that have no column can still grow exponentially.
 // So as soon as one is too large, its row takes that column. Each such exchange multiplies the
 // determinant of the rows that have columns by that entry, so they can't go round in a circle.
-import ../equation { Equation }
 import ../vector
 import ../exact/elimination { Source }
 import ../exact/posterior { Solution }
+import ../exact/tolerance { Constraint }
 import ../prior/prior { Prior }
 import ./reading { Reading }
 import ./row { Row, weighted_sum }
@@ -24,15 +24,15 @@ pub data Tableau {
   variables: List<Row>,
   shocks: List<Row>,
   readings: List<Row>,
-  equations: List<Row>,  // Those that haven't taken a column yet.
-  open: List<Int>,       // The columns that are still shocks.
-  doubts: List<Int>,     // The columns that are still doubts.
+  constraints: List<Row>,  // Those that haven't taken a column yet.
+  open: List<Int>,         // The columns that are still shocks.
+  doubts: List<Int>,       // The columns that are still doubts.
   held: List<Held> = [],
   taken: List<Taken> = [],
 }
 
-// A column that's an equation's sum, as a multiple of `unit`.
-pub data Held { column: Int, equation: Equation, unit: F64 }
+// A column that's a constraint's sum, as a multiple of `unit`.
+pub data Held { column: Int, constraint: Constraint, unit: F64 }
 
 // A column that's a reading's sum.
 pub data Taken { column: Int, reading: Int }
@@ -46,30 +46,32 @@ pub fn Tableau.new(prior: Prior, exact: Solution, readings: [Reading]) -> Tablea
     if exact.variables[i].is_determined() { Row.zero(width) } else { copy start[i] }
   })
 
-  equations = exact.steps.map(step => step.equation.without_overflow(prior))
+  constraints = exact.steps.map(step => step.constraint.without_overflow(prior))
   var tableau = Tableau {
     width,
     shocks: List.filled_by(rank, at => Row.of(vector.along_axis(width, at, 1.0))),
     readings: readings.map(reading => {
       weighted_sum(variables, reading.equation.weights, width).divided_by(reading.margin)
     }),
-    equations: equations.map(equation => weighted_sum(start, equation.weights, width)).reversed(),
+    constraints: constraints
+      .map(constraint => weighted_sum(start, constraint.equation.weights, width))
+      .reversed(),
     open: List.filled_by(rank, at => at),
     doubts: List.filled_by(width - rank, at => rank + at),
     variables,
   }
 
-  for at, step in exact.steps { tableau.hold_still(equations[at], step.source) }
+  for at, step in exact.steps { tableau.hold_still(constraints[at], step.source) }
   while tableau.strongest_reading() is some(next) { tableau.seat_reading(next) }
   tableau
 }
 
-// An equation that rounding has left no entry follows from the others.
-fn Tableau.hold_still(edit self, equation: Equation, source: Source) {
-  row = @equations.pop() else panic("each step has an equation")
+// A constraint that rounding has left no entry follows from the others.
+fn Tableau.hold_still(edit self, constraint: Constraint, source: Source) {
+  row = @constraints.pop() else panic("each step has a constraint")
   (column, unit) = row.largest_in(if source is :freedom { @open } else { @doubts }) else return
   @exchange(column, row.divided_by(unit).solved_for(column))
-  @held.push(Held { column, equation, unit })
+  @held.push(Held { column, constraint, unit })
   @seat_large_shocks()
 }
 
@@ -131,7 +133,7 @@ pub fn Tableau.exchange(edit self, column: Int, meaning: Row) {
   for edit row in @variables { row.substitute(column, meaning) }
   for edit row in @shocks { row.substitute(column, meaning) }
   for edit row in @readings { row.substitute(column, meaning) }
-  for edit row in @equations { row.substitute(column, meaning) }
+  for edit row in @constraints { row.substitute(column, meaning) }
   @open.retain(at => at != column)
   @doubts.retain(at => at != column)
   @taken.retain(each => each.column != column)

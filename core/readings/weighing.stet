@@ -60,7 +60,7 @@ fn solve(prior: Prior, evidence: Evidence, exact: Solution, readings: [Reading])
 
   var tableau = Tableau.new(prior, exact, readings)
   fit = Fit.new(tableau)
-  totals = evidence.totals.map(total => total.substituting(evidence.observed))
+  totals = evidence.total_constraints()
   exact_means = means_of(exact.variables)
   var means = copy exact_means, residuals = List.filled(readings.size + prior.factor.rank(), 0.0)
   for _ in 0..pass_count {

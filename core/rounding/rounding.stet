@@ -21,21 +21,21 @@ const safe_share = 0.9
 const exact_room = 1e-10
 
 // A stated total, and how far a draw may miss it. A simple one has to add up exactly too.
-pub data Target { total: Equation, allowance: F64, simple: Simple? = none }
+pub data Target { total: Equation, tolerance: F64, simple: Simple? = none }
 
 pub fn Target.new(
   take total: Equation,
-  allowance: F64,
+  tolerance: F64,
   grid: Grid,
   variables: [Variable],
 ) -> Target {
-  Target { simple: Simple.of(total, grid, variables), total, allowance }
+  Target { simple: Simple.of(total, grid, variables), total, tolerance }
 }
 
 pub fn Target.is_met_by(self, row: [F64]) -> Bool {
   if @simple is some(simple) and not simple.is_met_by(row) { return false }
-  @rough_shortfall(row).abs() <= safe_share * @allowance
-    or @total.shortfall(row).abs() <= @allowance
+  @rough_shortfall(row).abs() <= safe_share * @tolerance
+    or @total.shortfall(row).abs() <= @tolerance
 }
 
 // Returns what the figures lack and how far off they may be, in units times this weight.
@@ -44,7 +44,7 @@ fn Target.gap(self, figures: [F64], grid: Grid, weight: F64) -> (F64, F64) {
     return (steps * (simple.scale / weight), exact_room)
   }
 
-  (@rough_shortfall(figures) / weight / grid.unit, safe_share * @allowance / weight / grid.unit)
+  (@rough_shortfall(figures) / weight / grid.unit, safe_share * @tolerance / weight / grid.unit)
 }
 
 // Exact sums would take most of a rounded draw's time.
@@ -61,9 +61,10 @@ pub fn targets_of(
   exact: [Variable],
   current: [Variable],
 ) -> List<Target> {
-  evidence.totals.map(total => {
-    kept = total.substituting(evidence.observed).keeping_size(prior, means_of(exact))
-    Target.new(total, draw_factor * kept.allowance(prior, means_of(current)), grid, current)
+  (constraints, means) = (evidence.totals_under_readings(prior, exact), means_of(current))
+  List.filled_by(constraints.size, at => {
+    tolerance = draw_factor * constraints[at].tolerance(prior, means)
+    Target.new(evidence.totals[at].equation, tolerance, grid, current)
   })
 }
 
@@ -95,7 +96,14 @@ fn Scaled.new(left: [F64], is_shared: Bool) -> Scaled {
 }
 
 pub fn Rounding.new(grid: Grid, take settled: List<F64?>, take targets: List<Target>) -> Rounding {
-  lefts = targets.map(target => target.total.substituting(settled).weights)
+  lefts = targets.map(target => {
+    List.filled_by(settled.size, at => if settled[at] is none {
+      target.total.weights[at]
+    } else {
+      0.0
+    })
+  })
+
   shared =
     List.filled_by(settled.size, at => at).filter(at => lefts.count(left => left[at] != 0.0) > 1)
   scaled = lefts.map(left => Scaled.new(left, shared.any(at => left[at] != 0.0)))

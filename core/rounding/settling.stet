@@ -107,7 +107,7 @@ fn rounded_means(
   means = means_of(variables)
   prices = variables.map(variable => if variable.is_determined() { 1.0 } else { free_price })
   parts = determined_parts(targets, variables).map(weights => Target {
-    allowance: units_made_up * grid.unit * vector.largest_magnitude(weights),
+    tolerance: units_made_up * grid.unit * vector.largest_magnitude(weights),
     total: Equation { value: math.exact_dot(weights, means), weights },
   })
 
