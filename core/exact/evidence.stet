@@ -3,7 +3,7 @@ import ../equation { Equation }
 import ../variable { Variable, means_of }
 import ../prior/prior { Prior }
 import ./posterior { Slack, Solution, Unsolved }
-import ./tolerance { Constraint, Total }
+import ./tolerance { Constraint, Total, are_met_and_steady }
 
 // One piece of evidence. A variable is given by its position.
 pub type Fact = observed(Int, F64) | total(Equation)
@@ -56,44 +56,65 @@ pub fn Evidence.learn(self, fact: Fact, prior: Prior, before: [Variable]) -> (Ev
 
 // Evidence that only just agreed may not pass when it's solved afresh, since a new fact can shrink
 // a total's size, or change where a miss ends up. That isn't the new fact's fault. So this starts
-// from the means so far, and leaves each miss as it is. The new fact gets no more slack from the
-// covariance, or else misses could pile up.
+// from the means so far, and leaves each miss as it is.
 fn Evidence.carry_on(self, fact: Fact, prior: Prior, before: [Variable]) -> (Evidence, Solution)
     fails Unsolved {
   means = means_of(before)
   is_free = @leaves_free(fact, prior, before)
-  totals = @totals.map(total => total.as_met_by(means))
-  as_met = Evidence { observed: @observed, totals }.and_also(fact)
-  solution = as_met.apply(Prior { ..prior, means }, :used_up) catch unsolved {
-    // A free fact can drag a relation along. From the starting means, that slack can't pile up.
-    if is_free { as_met.apply(prior, :allowed) } else { fail unsolved }
-  }
-
+  solution = @solve_leaving_misses(fact, prior, means, is_free)
   new_means = means_of(solution.variables)
 
   var extended = @and_also(fact)
-  for at, total in @totals {
-    left = total.given(extended.observed)
-    if left.is_met_with_room(prior, new_means) { continue }
-    size = min(total.given(@observed).size(prior, means), left.size_for_miss(new_means))
-    if size > total.least_size { extended.totals[at].least_size = size }
+  extended.keep_sizes_for_misses(self, prior, means, new_means)
+  if not are_met_and_steady(extended.total_constraints(), prior, solution.variables) {
+    fail :inconsistent
   }
 
   // Only a free fact may take a total into the room that's kept for rounding. Any other could be
   // chosen to use that room up.
-  for total in extended.totals {
-    left = total.given(extended.observed)
-    if not (left.is_met(prior, new_means) and left.is_steady(prior, solution.variables)) {
-      fail :inconsistent
-    }
-
-    is_worse = total.equation.shortfall(new_means).abs() > total.equation.shortfall(means).abs()
-    if is_worse and not is_free and not left.is_met_with_room(prior, new_means) {
-      fail :inconsistent
-    }
-  }
-
+  if not is_free and extended.uses_up_room(prior, means, new_means) { fail :inconsistent }
   (extended, solution)
+}
+
+// Solves as if each total had the value that it has in these means. The new fact gets no more slack
+// from the covariance, or else misses could pile up.
+fn Evidence.solve_leaving_misses(
+  self,
+  fact: Fact,
+  prior: Prior,
+  means: [F64],
+  is_free: Bool,
+) -> Solution fails Unsolved {
+  totals = @totals.map(total => total.as_met_by(means))
+  as_met = Evidence { observed: @observed, totals }.and_also(fact)
+  as_met.apply(Prior { ..prior, means }, :used_up) catch unsolved {
+    // A free fact can drag a relation along. From the starting means, that slack can't pile up.
+    if is_free { as_met.apply(prior, :allowed) } else { fail unsolved }
+  }
+}
+
+// Each earlier total keeps as much of the size that it had as its miss now needs.
+fn Evidence.keep_sizes_for_misses(
+  edit self,
+  earlier: Evidence,
+  prior: Prior,
+  before: [F64],
+  after: [F64],
+) {
+  for at, total in earlier.totals {
+    now = total.given(@observed)
+    if now.is_met_with_room(prior, after) { continue }
+    size = min(total.given(earlier.observed).size(prior, before), now.size_for_miss(after))
+    if size > total.least_size { @totals[at].least_size = size }
+  }
+}
+
+// Some total's miss has grown, and leaves it no room to spare.
+fn Evidence.uses_up_room(self, prior: Prior, before: [F64], after: [F64]) -> Bool {
+  @totals.any(total => {
+    total.equation.shortfall(after).abs() > total.equation.shortfall(before).abs()
+      and not total.given(@observed).is_met_with_room(prior, after)
+  })
 }
 
 // What the fact is about still varies.
@@ -154,9 +175,7 @@ pub fn Evidence.has_totals_left_by(
   exact: [Variable],
   prior: Prior,
 ) -> Bool {
-  means = means_of(moved)
-  totals = @totals_under_readings(prior, exact)
-  totals.all(total => total.is_met(prior, means) and total.is_steady(prior, moved))
+  are_met_and_steady(@totals_under_readings(prior, exact), prior, moved)
 }
 
 // Each observed variable has exactly its observed value, and no freedom.

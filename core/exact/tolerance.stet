@@ -104,6 +104,11 @@ pub spec fn Constraint.is_met_and_steady(self, prior: Prior, variables: [Variabl
   @is_met(prior, means_of(variables)) and @is_steady(prior, variables)
 }
 
+pub fn are_met_and_steady(constraints: [Constraint], prior: Prior, variables: [Variable]) -> Bool {
+  means = means_of(variables)
+  constraints.all(each => each.is_met(prior, means) and each.is_steady(prior, variables))
+}
+
 // Returns the largest miss that leaves room to spare, in a constraint of this size.
 pub fn usable_tolerance(size: F64) -> F64 { usable_share * tolerance_share * size }
 
