@@ -387,7 +387,6 @@ pub fn Model.draw_rounded(self, edit rng: random.Rng, count: Size, decimals: Int
   }
 
   plan = Rounding.new(grid, settled_figures(grid, @prior, @evidence, @exact), @targets(grid))
-  prices = List.filled(@names.size, 1.0)
   var rows = List<List<F64>>()
   spec plain_rows = plain.rows
   for done, row in take plain.rows {
@@ -396,7 +395,7 @@ pub fn Model.draw_rounded(self, edit rng: random.Rng, count: Size, decimals: Int
     // Each row so far is its own plain draw, rounded.
     invariant every draw, figures in rows { is_row_rounding(grid, figures, plain_rows[draw]) }
 
-    rows.push(plan.round(row, prices) else fail :totals_not_roundable)
+    rows.push(plan.round(row) else fail :totals_not_roundable)
   }
 
   rng = advanced

@@ -7,9 +7,10 @@ import ../vector
 import ../exact/evidence { Evidence }
 import ../prior/prior { Prior }
 import ./grid { Decimals, Grid }
-import ./search { Goal, choose_moves }
+import ./listing { moves_by_listing }
+import ./moves { Goal, Moves }
+import ./search { moves_by_search }
 import ./simple { Ratio, Simple }
-import ./subset { choose_subset }
 
 // A draw may miss a total by this many times what the means may.
 const draw_factor = 10.0
@@ -70,12 +71,12 @@ pub fn targets_of(
 
 pub type Rounding {
   grid: Grid,
-  settled: List<F64?>,  // The figures of the variables that have the same one in every draw.
+  fixed: List<F64?>,  // The figures of the variables that have the same one in every draw.
   targets: List<Target>,
   scaled: List<Scaled>,  // One for each target.
 }
 
-// A total's weights on the variables that aren't settled, divided by `scale`. A total is lone if
+// A total's weights on the variables that aren't fixed, divided by `scale`. A total is lone if
 // those are simple and no other total has any of those variables. Then they're made whole numbers,
 // and otherwise the largest is made 1.
 data Scaled { weights: List<F64>, scale: F64, is_whole: Bool, is_lone: Bool }
@@ -95,29 +96,24 @@ fn Scaled.new(left: [F64], is_shared: Bool) -> Scaled {
   }
 }
 
-pub fn Rounding.new(grid: Grid, take settled: List<F64?>, take targets: List<Target>) -> Rounding {
+pub fn Rounding.new(grid: Grid, take fixed: List<F64?>, take targets: List<Target>) -> Rounding {
   lefts = targets.map(target => {
-    List.filled_by(settled.size, at => if settled[at] is none {
-      target.total.weights[at]
-    } else {
-      0.0
-    })
+    List.filled_by(fixed.size, at => if fixed[at] is none { target.total.weights[at] } else { 0.0 })
   })
 
   shared =
-    List.filled_by(settled.size, at => at).filter(at => lefts.count(left => left[at] != 0.0) > 1)
+    List.filled_by(fixed.size, at => at).filter(at => lefts.count(left => left[at] != 0.0) > 1)
   scaled = lefts.map(left => Scaled.new(left, shared.any(at => left[at] != 0.0)))
-  Rounding { grid, settled, targets, scaled }
+  Rounding { grid, fixed, targets, scaled }
 }
 
 // Each value goes to its nearest figure, unless that breaks a total. Then some go to the figure on
-// their other side. A move costs the distance that it adds, times that variable's price. Returns
-// none if it finds no figures that meet every total.
-pub fn Rounding.round(self, row: [F64], prices: [F64]) -> List<F64>? {
+// their other side. Returns none if it finds no figures that meet every total.
+pub fn Rounding.round(self, row: [F64]) -> List<F64>? {
   claim if @targets.is_empty() { result is not none }
   claim if result is some(figures) {
-    figures.size == row.size and @meets_totals(figures) and every at, figure in figures {
-      if @settled[at] is some(kept) {
+    figures.size == row.size and @is_met_by(figures) and every at, figure in figures {
+      if @fixed[at] is some(kept) {
         identical(figure, kept)
       } else {
         @grid.is_rounding(figure, row[at])
@@ -125,39 +121,45 @@ pub fn Rounding.round(self, row: [F64], prices: [F64]) -> List<F64>? {
     }
   }
 
-  var figures = List.filled_by(row.size, at => @settled[at] else @grid.nearest(row[at]))
-  if @meets_totals(figures) { return figures }
-
-  others = List.filled_by(row.size, at => {
-    @settled[at] else @grid.next_nearest(row[at]) else figures[at]
-  })
-
-  costs = List.filled_by(row.size, at => {
-    prices[at] * ((others[at] - row[at]).abs() - (figures[at] - row[at]).abs())
-  })
-
-  directions = List.filled_by(row.size, at => (others[at] - figures[at]).sign())
-  for at, is_moved in try @choose_moves(figures, directions, costs) {
-    if is_moved { figures[at] = others[at] }
-  }
-
-  if @meets_totals(figures) { figures } else { none }
+  figures = @nearest(row)
+  if @is_met_by(figures) { return figures }
+  moves = @possible_moves(row, figures)
+  @make_moves(figures, moves)
 }
 
-// Says whether to move each figure. The totals that aren't lone take a search, which may give up.
-fn Rounding.choose_moves(self, figures: [F64], directions: [F64], costs: [F64]) -> List<Bool>? {
-  var goals = List<Goal>(), lone_moves = List<Int>()
+pub fn Rounding.nearest(self, row: [F64]) -> List<F64> {
+  List.filled_by(row.size, at => @fixed[at] else @grid.nearest(row[at]))
+}
+
+pub fn Rounding.possible_moves(self, row: [F64], nearest: [F64]) -> Moves {
+  Moves.new(row, nearest, List.filled_by(row.size, at => {
+    @fixed[at] else @grid.next_nearest(row[at]) else nearest[at]
+  }))
+}
+
+// Returns the figures after some cheap moves that meet every target, or none if it finds none.
+pub fn Rounding.make_moves(self, take nearest: List<F64>, moves: Moves) -> List<F64>? {
+  var figures = take nearest
+  for at in try @choose_moves(figures, moves) { figures[at] = moves.destinations[at] }
+  if @is_met_by(figures) { figures } else { none }
+}
+
+// The totals that aren't lone take a search, which may give up.
+fn Rounding.choose_moves(self, figures: [F64], moves: Moves) -> List<Int>? {
+  var chosen = List<Int>(), searched = List<Goal>()
   for at, scaled in @scaled {
-    goal = @goal(at, figures, directions)
-    if scaled.is_lone { lone_moves += try choose_subset(costs, goal) } else { goals.push(goal) }
+    goal = @goal(at, figures, moves.directions)
+    if scaled.is_lone {
+      chosen += try moves_by_listing(moves.costs, goal)
+    } else {
+      searched.push(goal)
+    }
   }
 
-  var are_moved = try choose_moves(costs, goals)
-  for at in lone_moves { are_moved[at] = true }
-  are_moved
+  chosen + try moves_by_search(moves.costs, searched)
 }
 
-fn Rounding.meets_totals(self, figures: [F64]) -> Bool {
+pub fn Rounding.is_met_by(self, figures: [F64]) -> Bool {
   @targets.all(target => target.is_met_by(figures))
 }
 

@@ -4,6 +4,7 @@
 // form a network, as nested totals or a table's rows and columns do, that answer has only whole
 // moves. Otherwise a move that's partly made is tried both ways (branch and bound).
 import ../vector
+import ./moves { Goal }
 
 // A rate or a miss that's this small is rounding. A goal's largest weight should be about 1.
 const negligible = 1e-9
@@ -11,12 +12,9 @@ const negligible = 1e-9
 // The problem is as hard as subset sum, so without a limit some searches would take centuries.
 const step_limit = 100_000
 
-// The weights of the moves that are made have to add up to between `low` and `high`.
-pub data Goal { weights: List<F64>, low: F64, high: F64 }
-
-// Says whether to make each move, or returns none if there's no way or the steps run out. No cost
+// Returns the moves to make, in any order, or none if there's no way or the steps run out. No cost
 // may be negative, except by rounding.
-pub fn choose_moves(costs: [F64], take goals: List<Goal>) -> List<Bool>? {
+pub fn moves_by_search(costs: [F64], take goals: List<Goal>) -> List<Int>? {
   if goals.any(goal => not (goal.low <= goal.high)) { return none }
 
   var search = Search {
@@ -127,11 +125,10 @@ fn substitute(edit rates: [F64], input: Int, inverse: [F64]) {
   if rate != 0.0 { vector.add_scaled(edit rates, rate, inverse) }
 }
 
-fn Search.moves_made(self) -> List<Bool> {
-  var made = List.filled(@costs.size, false)
-  for quantity in @inputs + @outputs {
-    if quantity.move is some(move) { made[move] = quantity.value > 0.5 }
-  }
-
-  made
+fn Search.moves_made(self) -> List<Int> {
+  (@inputs + @outputs).filter_map(quantity => if quantity.value > 0.5 {
+    quantity.move
+  } else {
+    none
+  })
 }

@@ -35,7 +35,7 @@ pub fn settle(
     }
   }
 
-  moves = choose_moves(grid, observed, targets, variables)
+  moves = determined_moves(grid, observed, targets, variables)
   List.filled_by(variables.size, at => {
     mean = variables[at].mean
     other = if moves.has(at) { grid.next_nearest(mean) } else { none }
@@ -49,7 +49,7 @@ pub fn settle(
 
 // Returns the variables that go to the figure on their other side. Totals that aren't linked by a
 // variable that could move have no say in each other's figures.
-fn choose_moves(
+fn determined_moves(
   grid: Grid,
   observed: [F64?],
   targets: [Target],
@@ -65,7 +65,7 @@ fn choose_moves(
       for group in groups { moves += moves_in_group(grid, group, variables) }
     } else {
       own = targets.filter(target => cluster.any(at => target.total.weights[at] != 0.0))
-      figures = rounded_means(grid, observed, own, variables) else continue
+      figures = figures_for_other_totals(grid, observed, own, variables) else continue
       moves += cluster.filter(at => figures[at] != grid.nearest(variables[at].mean))
     }
   }
@@ -98,21 +98,34 @@ fn moves_in_group(grid: Grid, group: [F64], variables: [Variable]) -> List<Int> 
 
 // For other totals there's no such rule, so this rounds the means, and keeps the determined terms
 // near their sums if it can. Returns none if no figures were found.
-fn rounded_means(
+fn figures_for_other_totals(
   grid: Grid,
   observed: [F64?],
   targets: [Target],
   variables: [Variable],
 ) -> List<F64>? {
   means = means_of(variables)
-  prices = variables.map(variable => if variable.is_determined() { 1.0 } else { free_price })
   parts = determined_parts(targets, variables).map(weights => Target {
     tolerance: units_made_up * grid.unit * vector.largest_magnitude(weights),
     total: Equation { value: math.exact_dot(weights, means), weights },
   })
 
-  Rounding.new(grid, observed, targets + parts).round(means, prices)
-    else Rounding.new(grid, observed, targets).round(means, prices)
+  round_means(Rounding.new(grid, observed, targets + parts), variables)
+    else round_means(Rounding.new(grid, observed, targets), variables)
+}
+
+// Rounds the means as a draw would be, except that free variables move first.
+fn round_means(rounding: Rounding, variables: [Variable]) -> List<F64>? {
+  means = means_of(variables)
+  figures = rounding.nearest(means)
+  if rounding.is_met_by(figures) { return figures }
+
+  var moves = rounding.possible_moves(means, figures)
+  for at, variable in variables {
+    if not variable.is_determined() { moves.costs[at] *= free_price }
+  }
+
+  rounding.make_moves(figures, moves)
 }
 
 // Returns the weights of each total's determined terms, and of each group of them that are in just

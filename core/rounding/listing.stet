@@ -1,11 +1,11 @@
 // Chooses moves for one goal whose weights are whole numbers up to 10. Those can only add up to a
 // few different sums, so this lists them, and never misses an answer.
-import ./search { Goal }
+import ./moves { Goal }
 import ./simple { largest_whole }
 
 // Returns the moves to make, or none if there's no way. The dearest of them is as cheap as it can
 // be, and so is the dearest of the rest. With weights of 1 and -1, that's the cheapest answer.
-pub fn choose_subset(costs: [F64], goal: Goal) -> List<Int>? {
+pub fn moves_by_listing(costs: [F64], goal: Goal) -> List<Int>? {
   if goal.low <= 0.0 <= goal.high { return [] }
 
   weights = goal.weights.map(weight => weight.to_int() else panic("the weights are whole"))
@@ -49,6 +49,9 @@ fn moves_to(end: Int, reached_by: [Int?], weights: [Int]) -> List<Int> {
   moves
 }
 
-expect choose_subset([0.3, 0.1, 0.2], Goal { weights: [1.0; 3], low: 2.0, high: 3.0 }) == [2, 1]
-expect choose_subset([0.1; 3], Goal { weights: [5.0, 5.0, -6.0], low: 4.0, high: 4.0 }) == [2, 1, 0]
-expect choose_subset([0.1; 2], Goal { weights: [5.0, -6.0], low: 1.0, high: 4.0 }) is none
+expect moves_by_listing([0.3, 0.1, 0.2], Goal { weights: [1.0; 3], low: 2.0, high: 3.0 }) == [2, 1]
+
+expect moves_by_listing([0.1; 3], Goal { weights: [5.0, 5.0, -6.0], low: 4.0, high: 4.0 })
+  == [2, 1, 0]
+
+expect moves_by_listing([0.1; 2], Goal { weights: [5.0, -6.0], low: 1.0, high: 4.0 }) is none
