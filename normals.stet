@@ -15,8 +15,9 @@ import ./core/readings/tableau { Tableau }
 import ./core/readings/weighing { Weighed, can_weigh, keeps_determined, weigh }
 import ./core/refusal
 import ./core/rounding/grid { Decimals, Grid }
-import ./core/rounding/rounding { Rounding, Target, are_roundings, is_row_rounding, targets_of }
+import ./core/rounding/rounding { Rounding, are_roundings, is_row_rounding, targets_of }
 import ./core/rounding/settling { settle }
+import ./core/rounding/target { Target }
 import ./core/samples
 import ./core/variable { Variable, means_of }
 
@@ -461,7 +462,7 @@ spec fn Model.has_totals_in(self, row: [F64], decimals: Int) -> Bool {
   checked = Decimals.of(decimals) else return false
   grid = Grid.new(checked)
   every at, total in @evidence.totals {
-    Target.new(total.equation, @targets(grid)[at].tolerance, grid, @current.variables)
+    Target.of_total(total.equation, @targets(grid)[at].tolerance, grid, @current.variables)
       .is_met_by(row)
   }
 }

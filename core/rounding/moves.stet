@@ -20,3 +20,7 @@ pub fn Moves.new(row: [F64], figures: [F64], take destinations: List<F64>) -> Mo
 
 // The weights of the moves that are made have to add up to between `low` and `high`.
 pub data Goal { weights: List<F64>, low: F64, high: F64 }
+
+pub fn Goal.around(take weights: List<F64>, needed: F64, room: F64) -> Goal {
+  Goal { weights, low: needed - room, high: needed + room }
+}

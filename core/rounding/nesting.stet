@@ -47,6 +47,11 @@ pub fn terms_of(sum: [F64]) -> List<Int> {
   List.filled_by(sum.size, at => at).filter(at => sum[at] != 0.0)
 }
 
+// Returns the sum of just some of the terms.
+pub fn masked(weights: [F64], is_kept: fn(Int) -> Bool) -> List<F64> {
+  List.filled_by(weights.size, at => if is_kept(at) { weights[at] } else { 0.0 })
+}
+
 expect clusters([[1.0, 0.0, 0.0], [0.0, 1.0, 0.0], [0.0, 1.0, 2.0]]) == [[0], [1, 2]]
 
 expect nested_groups([[2.0, 2.0, -2.0], [1.0, 1.0, 0.0]])

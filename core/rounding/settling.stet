@@ -6,8 +6,9 @@ import ../equation { Equation }
 import ../variable { Variable, means_of }
 import ../vector
 import ./grid { Grid }
-import ./nesting { clusters, nested_groups, terms_of }
-import ./rounding { Rounding, Target }
+import ./nesting { clusters, masked, nested_groups, terms_of }
+import ./rounding { Rounding }
+import ./target { Target }
 
 // In the means, moving a free variable costs next to nothing, since its figure isn't kept.
 const free_price = 1e-3
@@ -57,14 +58,14 @@ fn determined_moves(
 ) -> List<Int> {
   can_move =
     variables.map(each => not each.is_determined() or grid.next_nearest(each.mean) is not none)
-  sums = targets.map(target => masked(target.total.weights, at => can_move[at]))
+  sums = targets.map(target => masked(target.equation.weights, at => can_move[at]))
   var moves = List<Int>()
   for cluster in clusters(sums) {
     if not cluster.any(at => variables[at].is_determined()) { continue }
     if nested_groups(sums.filter(sum => cluster.any(at => sum[at] != 0.0))) is some(groups) {
       for group in groups { moves += moves_in_group(grid, group, variables) }
     } else {
-      own = targets.filter(target => cluster.any(at => target.total.weights[at] != 0.0))
+      own = targets.filter(target => cluster.any(at => target.equation.weights[at] != 0.0))
       figures = figures_for_other_totals(grid, observed, own, variables) else continue
       moves += cluster.filter(at => figures[at] != grid.nearest(variables[at].mean))
     }
@@ -105,9 +106,9 @@ fn figures_for_other_totals(
   variables: [Variable],
 ) -> List<F64>? {
   means = means_of(variables)
-  parts = determined_parts(targets, variables).map(weights => Target {
-    tolerance: units_made_up * grid.unit * vector.largest_magnitude(weights),
-    total: Equation { value: math.exact_dot(weights, means), weights },
+  parts = determined_parts(targets, variables).map(weights => {
+    sum = Equation { weights, value: math.exact_dot(weights, means) }
+    Target.near(sum, units_made_up * grid.unit * vector.largest_magnitude(weights))
   })
 
   round_means(Rounding.new(grid, observed, targets + parts), variables)
@@ -132,7 +133,7 @@ fn round_means(rounding: Rounding, variables: [Variable]) -> List<F64>? {
 // the same totals. Where one total is inside another, the rest of the outer one is such a group.
 fn determined_parts(targets: [Target], variables: [Variable]) -> List<List<F64>> {
   parts = targets.map(target => {
-    masked(target.total.weights, at => variables[at].is_determined())
+    masked(target.equation.weights, at => variables[at].is_determined())
   })
 
   places = List.filled_by(variables.size, at => parts.map(part => part[at] != 0.0))
@@ -144,8 +145,4 @@ fn determined_parts(targets: [Target], variables: [Variable]) -> List<List<F64>>
   }
 
   parts + groups
-}
-
-fn masked(weights: [F64], is_kept: fn(Int) -> Bool) -> List<F64> {
-  List.filled_by(weights.size, at => if is_kept(at) { weights[at] } else { 0.0 })
 }

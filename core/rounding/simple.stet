@@ -14,24 +14,24 @@ const weight_slack = 8.0 * F64.epsilon()
 // With figures of up to this many units together, floats tell a step from their own rounding.
 const exact_limit = 1e13
 
-// Each weight is a whole number times `scale`.
-pub data Ratio { wholes: List<F64>, scale: F64 }
-
-// Returns the smallest such numbers, or none if the weights aren't simple or are all 0.
-pub fn Ratio.of(weights: [F64]) -> Ratio? {
+// Returns the smallest whole numbers that are in the ratio of these weights, or none if the weights
+// aren't simple or are all 0.
+pub fn whole_weights(weights: [F64]) -> List<F64>? {
   largest = vector.largest_magnitude(weights)
   if largest == 0.0 { return none }
 
   for top in 1..=largest_whole {
     if weights.all(weight => weight == 0.0 or is_whole(weight / largest * F64(top))) {
-      return Ratio {
-        wholes: weights.map(weight => (weight / largest * F64(top)).round()),
-        scale: largest / F64(top),
-      }
+      return weights.map(weight => (weight / largest * F64(top)).round())
     }
   }
 
   none
+}
+
+// Each weight is its whole number times this.
+pub fn scale_of(weights: [F64], wholes: [F64]) -> F64 {
+  vector.largest_magnitude(weights) / vector.largest_magnitude(wholes)
 }
 
 fn is_whole(weight: F64) -> Bool {
@@ -48,7 +48,8 @@ pub type Simple {
 
 // Returns none if the total isn't simple.
 pub fn Simple.of(total: Equation, grid: Grid, variables: [Variable]) -> Simple? {
-  Ratio { wholes, scale } = try Ratio.of(total.weights)
+  wholes = try whole_weights(total.weights)
+  scale = scale_of(total.weights, wholes)
   terms = List.filled_by(wholes.size, at => (at, wholes[at])).filter(((_, whole)) => whole != 0.0)
   size = math.sum_of(terms, ((at, whole)) => {
     whole.abs() * grid.in_units(variables[at].mean.abs() + variables[at].spread())
@@ -91,8 +92,8 @@ fn Simple.add_up(self, figures: [F64]) -> (F64, F64) {
   (@steps - sum, size)
 }
 
-expect Ratio.of([1.0, -1.2, 0.0])?.wholes == some([5.0, -6.0, 0.0])
-expect Ratio.of([0.1, 0.1 + 0.2, 1.0])?.wholes == some([1.0, 3.0, 10.0])
-expect Ratio.of([1.0, 1.1]) is none
-expect Ratio.of([1.0, 1.0 + 1e-14]) is none
-expect Ratio.of([1e200, 1e-200]) is none
+expect whole_weights([1.0, -1.2, 0.0]) == some([5.0, -6.0, 0.0])
+expect whole_weights([0.1, 0.1 + 0.2, 1.0]) == some([1.0, 3.0, 10.0])
+expect whole_weights([1.0, 1.1]) is none
+expect whole_weights([1.0, 1.0 + 1e-14]) is none
+expect whole_weights([1e200, 1e-200]) is none

@@ -1,5 +1,4 @@
 // Relations that only the covariance implies, and the slack that they have.
-import math
 import normals { Model }
 import random
 import ../support/models { from_loadings, independent, names, smooth_curve }

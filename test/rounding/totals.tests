@@ -1,6 +1,5 @@
 // Stated totals have to hold in rounded draws.
 import math
-import normals { Model }
 import random { Rng }
 import ../support/models { independent, independent_around, state }
 import ../support/rounded_rows {
