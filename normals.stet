@@ -14,9 +14,10 @@ import ./core/readings/reading { Reading }
 import ./core/readings/tableau { Tableau }
 import ./core/readings/weighing { Weighed, can_weigh, keeps_determined, weigh }
 import ./core/refusal
+import ./core/rounding/draws {
+  are_roundings, first_too_fine, rounding_for_draws, settled_figures, targets_of,
+}
 import ./core/rounding/grid { Decimals, Grid }
-import ./core/rounding/rounding { Rounding, are_roundings, is_row_rounding, targets_of }
-import ./core/rounding/settling { settle }
 import ./core/rounding/target { Target }
 import ./core/samples
 import ./core/variable { Variable, means_of }
@@ -313,12 +314,7 @@ pub fn Model.determined(self) -> List<Text> {
 pub fn Model.draw(self, edit rng: random.Rng, count: Size) -> Samples {
   claim result.names == @names and result.rows.size == count
   claim if count == 0 { identical(rng, old rng) }
-  claim every row in result.rows {
-    every at, name in @names {
-      if @observation(name) is some(value) { identical(row[at], value) }
-    }
-  }
-
+  claim every row in result.rows { @has_observations_in(row) }
   claim every row in result.rows {
     every at, variable in @current.variables {
       if variable.is_determined() { identical(row[at], variable.mean) }
@@ -340,28 +336,10 @@ pub fn Model.draw_rounded(self, edit rng: random.Rng, count: Size, decimals: Int
     fails Refusal {
   claim if fails { identical(rng, old rng) }
   claim (fails :decimals_out_of_range) == not (-12 <= decimals <= 12)
-  claim if -12 <= decimals <= 12 and count == 0 { succeeds }
-  claim if -12 <= decimals <= 12
-      and @evidence.totals.is_empty()
-      and (every observed in @evidence.observed { observed is none }) {
-    succeeds
-  }
-
+  claim if -12 <= decimals <= 12 and (count == 0 or @evidence.is_empty()) { succeeds }
   claim if succeeds { result.names == @names and result.rows.size == count }
   claim if succeeds {
-    every row in result.rows {
-      every at, name in @names {
-        if @observation(name) is some(value) { identical(row[at], value) }
-      }
-    }
-  }
-
-  claim if succeeds {
-    every row in result.rows {
-      every at, variable in @current.variables {
-        if variable.is_determined() { identical(row[at], result.rows[0][at]) }
-      }
-    }
+    every row in result.rows { @has_observations_in(row) }
   }
 
   claim if succeeds {
@@ -380,27 +358,12 @@ pub fn Model.draw_rounded(self, edit rng: random.Rng, count: Size, decimals: Int
   grid = Grid.new(Decimals.of(decimals) else fail :decimals_out_of_range)
   (plain, advanced) = @draw_ahead(rng, count)
   if count == 0 { return plain }
+  if first_too_fine(grid, @evidence) is some(at) { fail :observation_too_fine(@names[at]) }
 
-  for at, observed in @evidence.observed {
-    if observed is some(value) and grid.nearest(value) != value {
-      fail :observation_too_fine(@names[at])
-    }
-  }
-
-  plan = Rounding.new(grid, settled_figures(grid, @prior, @evidence, @exact), @targets(grid))
-  var rows = List<List<F64>>()
-  spec plain_rows = plain.rows
-  for done, row in take plain.rows {
-    invariant rows.size == done
-
-    // Each row so far is its own plain draw, rounded.
-    invariant every draw, figures in rows { is_row_rounding(grid, figures, plain_rows[draw]) }
-
-    rows.push(plan.round(row) else fail :totals_not_roundable)
-  }
-
+  rounding = rounding_for_draws(grid, @prior, @evidence, @exact.variables, @current.variables)
+  rounded = rounding.round_all(plain) else fail :totals_not_roundable
   rng = advanced
-  Samples { names: @names, rows }
+  rounded
 }
 
 // The value that a variable was observed to have, if any.
@@ -447,13 +410,19 @@ spec fn Model.adds_reading_to(
     and identical(newest.margin, margin)
 }
 
+// Each observed variable has its value, bit for bit.
+spec fn Model.has_observations_in(self, row: [F64]) -> Bool {
+  every at, name in @names {
+    if @observation(name) is some(value) { identical(row[at], value) }
+  }
+}
+
 // Each determined variable has a figure that follows from the exact evidence alone.
 spec fn Model.has_settled_figures_in(self, row: [F64], decimals: Int) -> Bool {
   checked = Decimals.of(decimals) else return false
+  settled = settled_figures(Grid.new(checked), @prior, @evidence, @exact.variables)
   every at, variable in @exact.variables {
-    if variable.is_determined() {
-      identical(settled_figures(Grid.new(checked), @prior, @evidence, @exact)[at], some(row[at]))
-    }
+    if variable.is_determined() { identical(settled[at], some(row[at])) }
   }
 }
 
@@ -461,9 +430,9 @@ spec fn Model.has_settled_figures_in(self, row: [F64], decimals: Int) -> Bool {
 spec fn Model.has_totals_in(self, row: [F64], decimals: Int) -> Bool {
   checked = Decimals.of(decimals) else return false
   grid = Grid.new(checked)
+  targets = targets_of(grid, @prior, @evidence, @exact.variables, @current.variables)
   every at, total in @evidence.totals {
-    Target.of_total(total.equation, @targets(grid)[at].tolerance, grid, @current.variables)
-      .is_met_by(row)
+    Target.of_total(total.equation, targets[at].tolerance, grid, @current.variables).is_met_by(row)
   }
 }
 
@@ -490,10 +459,6 @@ fn Model.draw_ahead(self, rng: random.Rng, count: Size) -> (Samples, random.Rng)
   var advanced = copy rng
   plain = @draw(edit advanced, count)
   (plain, advanced)
-}
-
-fn Model.targets(self, grid: Grid) -> List<Target> {
-  targets_of(grid, @evidence, @prior, @exact.variables, @current.variables)
 }
 
 fn Model.position(self, name: Str) -> Int fails Refusal {
@@ -536,12 +501,6 @@ fn Model.readings_except(self, label: Str) -> List<Reading> {
 fn Model.set_readings(edit self, take readings: List<Reading>) fails Refusal {
   @current = weigh(@prior, @evidence, @exact, readings) else fail :beyond_precision
   @readings = readings
-}
-
-// The readings have no say in a determined variable's figure.
-fn settled_figures(grid: Grid, prior: Prior, evidence: Evidence, exact: Solution) -> List<F64?> {
-  targets = targets_of(grid, evidence, prior, exact.variables, exact.variables)
-  settle(grid, evidence.observed, targets, exact.variables)
 }
 
 fn refusal_for(unsolved: Unsolved, conflict: Conflict) -> Refusal {

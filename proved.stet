@@ -1,7 +1,7 @@
 // Rules that span several calls, in the terms that a caller sees. This file is only here for its
 // proofs, and the package's users can't import it.
 import random
-import ./core/rounding/rounding { are_roundings }
+import ./core/rounding/draws { are_roundings }
 import ./normals { Model, Samples }
 
 pub type Statement =

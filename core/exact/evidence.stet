@@ -178,6 +178,10 @@ pub fn Evidence.has_totals_left_by(
   are_met_and_steady(@totals_under_readings(prior, exact), prior, moved)
 }
 
+pub spec fn Evidence.is_empty(self) -> Bool {
+  @totals.is_empty() and every observed in @observed { observed is none }
+}
+
 // Each observed variable has exactly its observed value, and no freedom.
 pub spec fn Evidence.is_kept_by(self, variables: [Variable]) -> Bool {
   variables.size == @observed.size and every at, observed in @observed {

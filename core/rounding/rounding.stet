@@ -1,9 +1,6 @@
-// Rounds whole draws, so that the exact evidence still holds in them.
+// Rounds one row at a time, so that some targets are met.
 import ../samples { Samples }
-import ../variable { Variable, means_of }
 import ../vector
-import ../exact/evidence { Evidence }
-import ../prior/prior { Prior }
 import ./grid { Decimals, Grid }
 import ./listing { moves_by_listing }
 import ./moves { Goal, Moves }
@@ -11,24 +8,6 @@ import ./nesting { masked, terms_of }
 import ./search { moves_by_search }
 import ./simple { scale_of, whole_weights }
 import ./target { Target }
-
-// A draw may miss a total by this many times what the means may.
-const draw_factor = 10.0
-
-// `exact` has the variables given the evidence, and `current` has them given the readings too.
-pub fn targets_of(
-  grid: Grid,
-  evidence: Evidence,
-  prior: Prior,
-  exact: [Variable],
-  current: [Variable],
-) -> List<Target> {
-  (constraints, means) = (evidence.totals_under_readings(prior, exact), means_of(current))
-  List.filled_by(constraints.size, at => {
-    tolerance = draw_factor * constraints[at].tolerance(prior, means)
-    Target.of_total(evidence.totals[at].equation, tolerance, grid, current)
-  })
-}
 
 // What stays the same from one row to the next.
 pub type Rounding {
@@ -82,19 +61,25 @@ fn Plan.goal(self, figures: [F64], moves: Moves, grid: Grid) -> Goal {
   goal
 }
 
-// Each value goes to its nearest figure, unless that breaks a total. Then some go to the figure on
-// their other side. Returns none if it finds no figures that meet every total.
-pub fn Rounding.round(self, row: [F64]) -> List<F64>? {
+// Returns none if any row can't be rounded.
+pub fn Rounding.round_all(self, take plain: Samples) -> Samples? {
   claim if @plans.is_empty() { result is not none }
-  claim if result is some(figures) {
-    figures.size == row.size and @is_met_by(figures) and every at, figure in figures {
-      if @fixed[at] is some(kept) {
-        identical(figure, kept)
-      } else {
-        @grid.is_rounding(figure, row[at])
-      }
-    }
+  claim if result is some(rounded) {
+    rounded.names == (old plain).names
+      and rounded.rows.size == (old plain).rows.size
+      and every at, figures in rounded.rows { @allows(figures, (old plain).rows[at]) }
   }
+
+  var rows = List<List<F64>>()
+  for row in take plain.rows { rows.push(try @round(row)) }
+  Samples { names: take plain.names, rows }
+}
+
+// Each value goes to its nearest figure, unless that misses a target. Then some go to the figure on
+// their other side. Returns none if it finds no figures that meet every target.
+fn Rounding.round(self, row: [F64]) -> List<F64>? {
+  claim if @plans.is_empty() { result is not none }
+  claim if result is some(figures) { figures.size == row.size and @allows(figures, row) }
 
   figures = @nearest(row)
   if @is_met_by(figures) { return figures }
@@ -136,17 +121,13 @@ pub fn Rounding.is_met_by(self, figures: [F64]) -> Bool {
   @plans.all(plan => plan.target.is_met_by(figures))
 }
 
-pub spec fn are_roundings(rounded: Samples, plain: Samples, decimals: Int) -> Bool {
-  checked = Decimals.of(decimals) else return false
-  rounded.rows.size == plain.rows.size and every draw, row in rounded.rows {
-    is_row_rounding(Grid.new(checked), row, plain.rows[draw])
-  }
-}
-
-// Each value is the figure on one side of the plain one, or is a plain one that's a figure already.
-pub spec fn is_row_rounding(grid: Grid, figures: [F64], row: [F64]) -> Bool {
-  figures.size == row.size and every at, value in row {
-    grid.is_rounding(figures[at], value)
-      or (identical(figures[at], value) and grid.nearest(value) == value)
+// The figures meet every target. Each is its variable's fixed one, or else is beside its value.
+spec fn Rounding.allows(self, figures: [F64], row: [F64]) -> Bool {
+  @is_met_by(figures) and every at, figure in figures {
+    if @fixed[at] is some(kept) {
+      identical(figure, kept)
+    } else {
+      @grid.is_rounding(figure, row[at])
+    }
   }
 }
