@@ -265,7 +265,7 @@ pub fn Model.estimate_weighted_total(self, terms: [(Text, F64)]) -> SumEstimate 
   spread = if @current.fit is some(fit) {
     fit.spread(weights)
   } else {
-    Fit.new(Tableau.new(@prior, @exact, [])).spread(weights)
+    Fit.new(Tableau.solved(@prior, @exact, [])).spread(weights)
   }
 
   if not (mean.is_finite() and spread.is_finite()) { fail :beyond_precision }

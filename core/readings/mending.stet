@@ -4,7 +4,7 @@ import ../vector
 import ../exact/tolerance { Constraint }
 import ../prior/prior { Prior }
 import ./row { weighted_sum }
-import ./tableau { Held, Tableau }
+import ./tableau { Tableau }
 
 // A total that follows from some constraints is no larger than their sizes together. If none has
 // this share of its size, it was broken by a term that was too faint to count, and not by rounding.
@@ -20,9 +20,9 @@ pub fn mend_means(
 ) {
   for total in totals {
     if total.is_met_with_room(prior, means) { continue }
-    gains = gains_for(total, edit tableau, prior, means) else continue
+    held = seat_total(edit tableau, total, prior, means) else continue
     as_met = total.equation.as_met_by(exact_means, total.rounding(exact_means))
-    vector.add_scaled(edit means, as_met.shortfall(means), gains)
+    vector.add_scaled(edit means, as_met.shortfall(means), tableau.gains_of_held(held))
   }
 }
 
@@ -39,9 +39,9 @@ pub fn mend_loadings(
 
   for total in totals {
     if total.is_steady(prior, variables) { continue }
-    gains = gains_for(total, edit tableau, prior, means_of(variables)) else continue
+    held = seat_total(edit tableau, total, prior, means_of(variables)) else continue
     drift = total.equation.loadings(prior, variables)
-    for i, gain in gains {
+    for i, gain in tableau.gains_of_held(held) {
       if edit variables[i].loadings is some(loadings) {
         vector.add_scaled(edit loadings, -gain, drift)
       }
@@ -49,10 +49,10 @@ pub fn mend_loadings(
   }
 }
 
-// Returns a move of one exact constraint's column that adds 1 to a total. A total may follow from
-// several, so this uses the one with the most tolerance to spare. The total then takes over that
-// column, so that no later move upsets it.
-fn gains_for(total: Constraint, edit tableau: Tableau, prior: Prior, means: [F64]) -> List<F64>? {
+// Has a total take over a held column, so that moving it mends the total and no later move upsets
+// that. A total may follow from several constraints, so it replaces the one with the most tolerance
+// to spare. Returns its place among those that are held, or none if no column can mend it.
+fn seat_total(edit tableau: Tableau, total: Constraint, prior: Prior, means: [F64]) -> Int? {
   row = weighted_sum(tableau.variables, total.equation.weights, tableau.width)
   reaches = tableau.held.map(held => {
     row.entries[held.column].abs() * held.constraint.size(prior, means) / held.unit
@@ -60,9 +60,6 @@ fn gains_for(total: Constraint, edit tableau: Tableau, prior: Prior, means: [F64
 
   best = try reaches.find_max_by(reach => reach)
   if reaches[best] <= least_reach * total.size(prior, means) { return none }
-
-  column = tableau.held[best].column
-  tableau.exchange(column, row.solved_for(column))
-  tableau.held[best] = Held { column, constraint: total, unit: 1.0 }
-  tableau.variables.map(each => each.entries[column])
+  tableau.replace_held(best, total, row)
+  best
 }

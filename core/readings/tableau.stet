@@ -24,12 +24,15 @@ pub data Tableau {
   variables: List<Row>,
   shocks: List<Row>,
   readings: List<Row>,
-  constraints: List<Row>,  // Those that haven't taken a column yet.
+  waiting: List<Waiting>,  // The next is last.
   open: List<Int>,         // The columns that are still shocks.
   doubts: List<Int>,       // The columns that are still doubts.
   held: List<Held> = [],
   taken: List<Taken> = [],
 }
+
+// A constraint that hasn't taken a column yet.
+pub data Waiting { constraint: Constraint, source: Source, row: Row }
 
 // A column that's a constraint's sum, as a multiple of `unit`.
 pub data Held { column: Int, constraint: Constraint, unit: F64 }
@@ -37,8 +40,16 @@ pub data Held { column: Int, constraint: Constraint, unit: F64 }
 // A column that's a reading's sum.
 pub data Taken { column: Int, reading: Int }
 
-// It follows the steps that solved the exact evidence, so that the two agree on what's still free.
-pub fn Tableau.new(prior: Prior, exact: Solution, readings: [Reading]) -> Tableau {
+// Returns a tableau in which the exact evidence and the readings have taken their columns.
+pub fn Tableau.solved(prior: Prior, exact: Solution, readings: [Reading]) -> Tableau {
+  var tableau = Tableau.unsolved(prior, exact, readings)
+  tableau.replay_evidence()
+  tableau.seat_readings()
+  tableau
+}
+
+// Builds the rows, while each column is still a shock or a doubt.
+fn Tableau.unsolved(prior: Prior, exact: Solution, readings: [Reading]) -> Tableau {
   rank = prior.factor.rank()
   width = rank + prior.factor.dependent.size
   start = List.filled_by(prior.means.size, i => Row.of(prior.factor.loadings[i] + prior.doubts(i)))
@@ -46,33 +57,44 @@ pub fn Tableau.new(prior: Prior, exact: Solution, readings: [Reading]) -> Tablea
     if exact.variables[i].is_determined() { Row.zero(width) } else { copy start[i] }
   })
 
-  constraints = exact.steps.map(step => step.constraint.without_overflow(prior))
-  var tableau = Tableau {
+  var waiting = exact.steps.map(step => {
+    constraint = step.constraint.without_overflow(prior)
+    row = weighted_sum(start, constraint.equation.weights, width)
+    Waiting { constraint, source: step.source, row }
+  })
+
+  waiting.reverse()
+  Tableau {
     width,
     shocks: List.filled_by(rank, at => Row.of(vector.along_axis(width, at, 1.0))),
     readings: readings.map(reading => {
       weighted_sum(variables, reading.equation.weights, width).divided_by(reading.margin)
     }),
-    constraints: constraints
-      .map(constraint => weighted_sum(start, constraint.equation.weights, width))
-      .reversed(),
+    waiting,
     open: List.filled_by(rank, at => at),
     doubts: List.filled_by(width - rank, at => rank + at),
     variables,
   }
-
-  for at, step in exact.steps { tableau.hold_still(constraints[at], step.source) }
-  while tableau.strongest_reading() is some(next) { tableau.seat_reading(next) }
-  tableau
 }
 
-// A constraint that rounding has left no entry follows from the others.
-fn Tableau.hold_still(edit self, constraint: Constraint, source: Source) {
-  row = @constraints.pop() else panic("each step has a constraint")
-  (column, unit) = row.largest_in(if source is :freedom { @open } else { @doubts }) else return
-  @exchange(column, row.divided_by(unit).solved_for(column))
-  @held.push(Held { column, constraint, unit })
-  @seat_large_shocks()
+// Follows the steps that solved the exact evidence, so that the two agree on what's still free. A
+// constraint that rounding has left no entry follows from the others.
+fn Tableau.replay_evidence(edit self) {
+  while @waiting.pop() is some(next) {
+    Waiting { constraint, source, row } = take next
+    (column, unit) = row.largest_in(if source is :freedom { @open } else { @doubts }) else continue
+    @exchange(column, row.divided_by(unit).solved_for(column))
+    @held.push(Held { column, constraint, unit })
+    @seat_large_shocks()
+  }
+}
+
+// Any exchange can leave a reading within a doubt, so those are cleared before each choice.
+fn Tableau.seat_readings(edit self) {
+  loop {
+    @clear_doubtful_readings()
+    @seat_reading(@strongest_reading() else return)
+  }
 }
 
 fn Tableau.seat_reading(edit self, next: Taken) {
@@ -105,22 +127,27 @@ fn Tableau.largest_shock(self) -> (Int, Int)? {
   best
 }
 
+// As with exact evidence, what's within a relation's doubt isn't freedom.
+fn Tableau.clear_doubtful_readings(edit self) {
+  for edit row in @readings {
+    (_, doubt) = row.largest_in(@doubts) else continue
+    if row.largest_in(@open) is some((_, size)) and size < doubt {
+      for at in @open { row.clear(at) }
+    }
+  }
+}
+
 // Finds the largest entry that any reading has, of those that are over 1 for a shock or over the
-// limit for another reading. As with exact evidence, what's within a relation's doubt isn't
-// freedom, so this clears it.
-fn Tableau.strongest_reading(edit self) -> Taken? {
+// limit for another reading.
+fn Tableau.strongest_reading(self) -> Taken? {
   taken = @taken.map(each => each.column)
   var best: Taken? = none, largest = 1.0
-  for reading in 0..@readings.size {
-    edit row = @readings[reading]
+  for reading, row in @readings {
     if row.largest_over(max(largest, entry_limit), taken) is some((column, size)) {
       (best, largest) = (Taken { column, reading }, size)
     }
 
-    (column, size) = row.largest_in(@open) else continue
-    if row.largest_in(@doubts) is some((_, doubt)) and size < doubt {
-      for at in @open { row.clear(at) }
-    } else if size > largest {
+    if row.largest_over(largest, @open) is some((column, size)) {
       (best, largest) = (Taken { column, reading }, size)
     }
   }
@@ -128,12 +155,24 @@ fn Tableau.strongest_reading(edit self) -> Taken? {
   best
 }
 
+// Puts a total, whose row this is, in the place of one of the held constraints.
+pub fn Tableau.replace_held(edit self, at: Int, take total: Constraint, row: Row) {
+  column = @held[at].column
+  @exchange(column, row.solved_for(column))
+  @held[at] = Held { column, constraint: total, unit: 1.0 }
+}
+
+// Returns how far each variable moves if a held constraint's column moves by 1.
+pub fn Tableau.gains_of_held(self, at: Int) -> List<F64> {
+  @variables.map(row => row.entries[@held[at].column])
+}
+
 // Rewrites every row, given what a column's old quantity is in terms of its new one and the others.
-pub fn Tableau.exchange(edit self, column: Int, meaning: Row) {
+fn Tableau.exchange(edit self, column: Int, meaning: Row) {
   for edit row in @variables { row.substitute(column, meaning) }
   for edit row in @shocks { row.substitute(column, meaning) }
   for edit row in @readings { row.substitute(column, meaning) }
-  for edit row in @constraints { row.substitute(column, meaning) }
+  for edit each in @waiting { each.row.substitute(column, meaning) }
   @open.retain(at => at != column)
   @doubts.retain(at => at != column)
   @taken.retain(each => each.column != column)

@@ -21,7 +21,7 @@ pub data Weighed { variables: List<Variable>, fit: Fit? = none, residuals: List<
 // Whether floats can weigh a new reading accurately. One of a fixed sum has nothing to weigh.
 pub fn can_weigh(prior: Prior, exact: Solution, reading: Reading) -> Bool {
   not reading.is_too_fine(prior, exact.variables)
-    or not Tableau.new(prior, exact, [copy reading]).has_news()
+    or not Tableau.solved(prior, exact, [copy reading]).has_news()
 }
 
 // Returns none if that's beyond precision.
@@ -58,13 +58,16 @@ fn solve(prior: Prior, evidence: Evidence, exact: Solution, readings: [Reading])
     variable.loadings is none or result.variables[at].loadings is not none
   }
 
-  var tableau = Tableau.new(prior, exact, readings)
+  var tableau = Tableau.solved(prior, exact, readings)
   fit = Fit.new(tableau)
   totals = evidence.total_constraints()
   exact_means = means_of(exact.variables)
   var means = copy exact_means, residuals = List.filled(readings.size + prior.factor.rank(), 0.0)
   for _ in 0..pass_count {
     for at, reading in readings { residuals[at] = reading.residual(means) }
+
+    // This can change after a pass. A reading may have had a say only through the faint difference
+    // between two totals, and loses it once mending has put one in the other's place.
     if not tableau.has_news() {
       return Weighed { variables: exact.variables, fit, residuals }
     }

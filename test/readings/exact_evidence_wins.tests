@@ -136,6 +136,16 @@ test "a reading that would break a total through a faint term is beyond precisio
   expect_rounded(model, "c", 1.0, 0.5657)
 }
 
+// The reading moves c at first, since only the second total is solved for. That breaks the first.
+test "a wild reading of a total changes no estimate, though another total differs faintly from it" {
+  var model = independent([1.0; 3])
+  state(edit model, [1.0, 1.0, 0.0], 1.0)
+  state(edit model, [1.0, 1.0, 1e-14], 1.0)
+  before = model.estimates()
+  model.give_total_reading("wild", ["a", "b"], 1e6, 1e-6)
+  expect model.estimates() == before
+}
+
 // a and b are unknown, and c is what's lost between them.
 test "readings of two unknowns in one total inform its small term" {
   var model = independent_around([0.0, 0.0, 5.0], [1e15, 1e15, 1.0])
