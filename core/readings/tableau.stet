@@ -131,7 +131,8 @@ fn Tableau.largest_shock(self) -> (Int, Int)? {
 fn Tableau.clear_doubtful_readings(edit self) {
   for edit row in @readings {
     (_, doubt) = row.largest_in(@doubts) else continue
-    if row.largest_in(@open) is some((_, size)) and size < doubt {
+    stands_out = @open.any(at => row.entries[at].abs() >= doubt)
+    if not stands_out and row.largest_in(@open) is not none {
       for at in @open { row.clear(at) }
     }
   }

@@ -49,8 +49,8 @@ fn Plan.new(take target: Target, fixed: [F64?], is_shared: [Bool]) -> Plan {
 }
 
 // Says what the target needs of the moves.
-fn Plan.goal(self, figures: [F64], moves: Moves, grid: Grid) -> Goal {
-  weights = List.filled_by(@weights.size, at => @weights[at] * moves.directions[at])
+fn Plan.goal(self, figures: [F64], directions: [F64], grid: Grid) -> Goal {
+  weights = List.filled_by(@weights.size, at => @weights[at] * directions[at])
   var goal = @target.goal(figures, grid, weights, @scale)
 
   // The search is only sure to be quick if the ends of a whole sum's range are whole too.
@@ -107,7 +107,7 @@ pub fn Rounding.make_moves(self, take nearest: List<F64>, moves: Moves) -> List<
 fn Rounding.choose_moves(self, figures: [F64], moves: Moves) -> List<Int>? {
   var chosen = List<Int>(), searched = List<Goal>()
   for plan in @plans {
-    goal = plan.goal(figures, moves, @grid)
+    goal = plan.goal(figures, moves.directions, @grid)
     match plan.method {
       :listing => chosen += try moves_by_listing(moves.costs, goal)
       :whole_search | :search => searched.push(goal)

@@ -126,9 +126,12 @@ fn substitute(edit rates: [F64], input: Int, inverse: [F64]) {
 }
 
 fn Search.moves_made(self) -> List<Int> {
-  (@inputs + @outputs).filter_map(quantity => if quantity.value > 0.5 {
-    quantity.move
-  } else {
-    none
-  })
+  var made = List<Int>()
+  for quantities in [@inputs[..], @outputs[..]] {
+    for quantity in quantities {
+      if quantity.value > 0.5 and quantity.move is some(move) { made.push(move) }
+    }
+  }
+
+  made
 }
