@@ -20,7 +20,7 @@ import ./core/rounding/draws {
 import ./core/rounding/grid { Decimals, Grid }
 import ./core/rounding/target { Target }
 import ./core/samples
-import ./core/variable { Variable, means_of }
+import ./core/variable { means_of }
 
 pub type Refusal = refusal.Refusal
 pub type Combination = refusal.Combination

@@ -1,7 +1,7 @@
 // Rounds one row at a time, so that some targets are met.
 import ../samples { Samples }
 import ../vector
-import ./grid { Decimals, Grid }
+import ./grid { Grid }
 import ./listing { moves_by_listing }
 import ./moves { Goal, Moves }
 import ./nesting { masked, terms_of }

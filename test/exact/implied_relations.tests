@@ -1,7 +1,7 @@
 // Relations that only the covariance implies, and the slack that they have.
 import normals { Model }
 import random
-import ../support/models { from_loadings, independent, names, smooth_curve }
+import ../support/models { from_loadings, names, smooth_curve }
 
 // The entries add up to exactly 0, but the rows only do so to eight places.
 test "restating a total that a rounded covariance implies takes no freedom away" {

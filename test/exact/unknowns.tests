@@ -1,6 +1,6 @@
 // Variables that are given a huge spread, to mean "unknown".
 import normals { Model }
-import random { Rng }
+import random
 import ../support/agreement { Leeway, expect_agreement, expect_same_determined }
 import ../support/expectations { expect_rounded }
 import ../support/fractions { Exact }

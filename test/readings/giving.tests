@@ -2,7 +2,7 @@
 import math
 import random
 import ../support/expectations { expect_estimate, expect_places, expect_rounded, expect_surprises }
-import ../support/models { correlated_pair, independent, independent_around, names, with_flash }
+import ../support/models { correlated_pair, independent_around, names, with_flash }
 
 test "a reading moves its variable part of the way, and those that are correlated with it" {
   model = with_flash()

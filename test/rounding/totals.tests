@@ -1,10 +1,8 @@
 // Stated totals have to hold in rounded draws.
 import math
-import random { Rng }
-import ../support/models { independent, independent_around, state }
-import ../support/rounded_rows {
-  Total, expect_figures, expect_kept, given, sum_where, units_in, weighted_units,
-}
+import random
+import ../support/models { independent, independent_around }
+import ../support/rounded_rows { Total, expect_figures, expect_kept, given, sum_where }
 import ../support/world { Statement, World }
 
 type Decimals = Int where -12 <= it <= 12
