@@ -55,6 +55,6 @@ A module's own tests are beside it. Those that call the package as a user would 
 | test/model/ | New models, plain draws, estimates of sums, extreme numbers and README.md's examples. |
 | test/exact/, test/readings/, test/rounding/ | The rules of each stage. |
 | test/support/ | The shared helpers, random problems, and the slow model in exact fractions. It has no tests, and no other test file is imported. |
-| test/*.sh | Scripts that run the benchmarks in bench/. |
+| test/*.sh | Scripts that run the benchmarks in bench/, and README.md's first example. |
 
 Some tests name seeds that once went wrong. So a helper that draws a random problem has to keep making the same calls on its generator, in the same order.
