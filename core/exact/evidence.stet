@@ -39,6 +39,10 @@ fn Evidence.and_also(self, fact: Fact) -> Evidence fails Unsolved {
 // Takes in a fact, and returns the variables given all the evidence. `before` has those so far.
 pub fn Evidence.learn(self, fact: Fact, prior: Prior, before: [Variable]) -> (Evidence, Solution)
     fails Unsolved {
+  claim if succeeds {
+    result.0.keeps_tolerances_of(self, prior, before, result.1.variables)
+  }
+
   // A total of 0 is let through, since it looks just the same with a faint weight.
   if fact is :total(equation)
       and equation.value != 0.0
